@@ -1,0 +1,112 @@
+// The draft: two players take turns choosing from shared rolls, and each winds their own hoop.
+import ./hoop { Hoop, Step }
+import ./ring { Die, Ring }
+
+pub const dice_per_roll = 6
+
+// One die is left over, so that the last pick is a choice too. The number of picks is odd, so the
+// players take turns at having the first one.
+pub const picks_per_roll = 5
+pub const rolls_per_game = 10
+pub const picks_per_game = picks_per_roll * rolls_per_game
+
+pub type Roll = [Die; dice_per_roll]
+pub type Rolls = List<Roll> where it.size == rolls_per_game
+
+// A die's place in its roll.
+pub type Slot = Int where 0 <= it < dice_per_roll
+
+pub type Seat = first | second
+
+pub fn Seat.other(self) -> Seat {
+  if self == :first { :second } else { :first }
+}
+
+pub data Move { seat: Seat, slot: Slot, step: Step }
+
+pub type Game { rolls: Rolls, hoops: [Hoop; 2], pub readonly moves: List<Move> = [] }
+  claim @moves.size <= picks_per_game
+  // Nobody picks twice in a row.
+  claim every i, move in @moves { Int(move.seat) == i % 2 }
+  // Each move winds the die that was picked, and no die is picked twice.
+  claim every i, move in @moves { move.step.die == @rolls[i / picks_per_roll][move.slot] }
+  claim every later in 0..@moves.size {
+    every earlier in later - later % picks_per_roll..later {
+      @moves[earlier].slot != @moves[later].slot
+    }
+  }
+
+pub fn Game.new(ring: Ring, take rolls: Rolls) -> Game {
+  Game { rolls, hoops: [Hoop(ring), Hoop(ring)] }
+}
+
+pub fn Game.hoop(self, seat: Seat) -> read Hoop { @hoops[Int(seat)] }
+
+pub fn Game.picks_left(self) -> Int { picks_per_game - @moves.size }
+pub fn Game.is_over(self) -> Bool { @picks_left() == 0 }
+
+// Whose turn it is, or none once the game is over.
+pub fn Game.turn(self) -> Seat? {
+  if @is_over() { none } else if @moves.size % 2 == 0 { :first } else { :second }
+}
+
+pub fn Game.picks_left_for(self, seat: Seat) -> Int {
+  picks_per_game / 2 - @moves.count(move => move.seat == seat)
+}
+
+// This counts from 0. The last roll stays on the table when the game ends.
+pub fn Game.roll_index(self) -> Int { min(@moves.size / picks_per_roll, rolls_per_game - 1) }
+
+pub fn Game.roll(self) -> Roll { @rolls[@roll_index()] }
+
+// The move that took this die from the roll that's on the table.
+pub fn Game.move_that_took(self, slot: Slot) -> Move? {
+  @moves[@roll_index() * picks_per_roll..].first_where(move => move.slot == slot)
+}
+
+pub fn Game.can_pick(self, slot: Slot) -> Bool { not @is_over() and @move_that_took(slot) is none }
+
+pub fn Game.free_slots(self) -> List<Slot> {
+  var slots = List<Slot>()
+  for slot in 0..dice_per_roll {
+    if @can_pick(slot) { slots.push(slot) }
+  }
+
+  slots
+}
+
+// What this die would do for the player whose turn it is.
+pub fn Game.preview(self, slot: Slot) -> Step? {
+  if not @can_pick(slot) { return none }
+  @hoop(try @turn()).preview(@roll()[slot])
+}
+
+// Takes a die for the player whose turn it is. Returns false if it can't be taken.
+pub fn Game.pick(edit self, slot: Slot) -> Bool {
+  spec before = old self
+  claim result == before.can_pick(slot)
+  claim if not result { identical(self, before) }
+
+  // The die does just what its preview said, and the other player's hoop isn't touched.
+  claim if result and before.turn() is some(seat) and before.preview(slot) is some(step) {
+    @moves == before.moves + [Move { seat, slot, step }]
+      and identical(@hoop(seat.other()), before.hoop(seat.other()))
+  }
+
+  seat = @turn() else return false
+  if not @can_pick(slot) { return false }
+  die = @roll()[slot]
+  step = @hoops[Int(seat)].wind(die)
+  @moves.push(Move { seat, slot, step })
+  true
+}
+
+// Who has banked more, or none if they're level. Points at risk don't count, even at the end.
+pub fn Game.leader(self) -> Seat? {
+  claim every seat: Seat {
+    (result == seat) == (@hoop(seat).score() > @hoop(seat.other()).score())
+  }
+
+  lead = @hoop(:first).score() - @hoop(:second).score()
+  if lead > 0 { :first } else if lead < 0 { :second } else { none }
+}
