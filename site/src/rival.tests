@@ -1,0 +1,64 @@
+import random
+import ./game { Roll, Seat, rolls_per_game }
+import ./helpers { played }
+
+fn chosen_die(rival: Rival, game: Game) -> Die? { game.roll()[try rival.choose(game)] }
+
+test "a rival closes a star that's worth closing" {
+  // The second player has wound four 4s, and a 5 finishes the pentagram.
+  game = played([[1, 4, 1, 4, 1, 1], [4, 1, 4, 1, 1, 5]], 9)
+  expect chosen_die(each(Rival.all), game) == 5
+}
+
+test "a rival with nothing to gain takes the die that would close your star" {
+  // The first player is on peg 8, and needs the 4. The rival's second strand can't cross anything.
+  game = played([[3, 1, 3, 2, 4, 2]], 3)
+  expect chosen_die(each(Rival.all), game) == 4
+}
+
+test "a wary rival gives up its own star to stop a larger one, and a gentle one doesn't" {
+  // The first player needs the 5 for 11 points, and the rival needs a 6 for 3 points.
+  game = played([[4, 1, 4, 1, 4, 1], [1, 4, 6, 5, 1, 1]], 7)
+  expect chosen_die(:bobbin, game) == 6
+  expect chosen_die(:tassel, game) == 5
+}
+
+test "a rival avoids a snap that would cost it points" {
+  // The rival has wound 0, 5, 10, 4 for one crossing, and a 5 would take it back to 10.
+  game = played([[1, 4, 1, 4, 1, 1], [6, 1, 5, 1, 5, 1]], 7)
+  expect chosen_die(each(Rival.all), game) == 1
+}
+
+fn seeded_game(seed: Int) -> Game {
+  var rng = random.new(seed), rolls = List<Roll>()
+  for _ in 0..rolls_per_game {
+    var roll: Roll = [1; dice_per_roll]
+    for edit die in roll { die = 1 + rng.below(6) }
+    rolls.push(roll)
+  }
+
+  Game(:classic, rolls)
+}
+
+// Plays two hundred sets of dice from both seats.
+fn wins_in_400(rival: Rival, opponent: Rival) -> Int {
+  var wins = 0
+  for seed in 0..200 {
+    for seat in Seat.all {
+      var game = seeded_game(seed)
+      while (if game.turn() == seat { rival } else { opponent }).choose(game) is some(slot) {
+        _ = game.pick(slot)
+      }
+
+      if game.leader() == seat { wins += 1 }
+    }
+  }
+
+  wins
+}
+
+test "each rival usually beats the one before it" {
+  set_time_limit(120s)
+  expect wins_in_400(:tassel, :bobbin) > 220
+  expect wins_in_400(:arachne, :tassel) > 220
+}
