@@ -1,5 +1,6 @@
 // A ring of pegs, and the strands that are stretched between them. Whether two strands cross is
 // decided by the order of their pegs, and never by their coordinates.
+import json { Json }
 
 // Pegs are numbered clockwise from the top, and the widest ring has 17.
 pub type Peg = Int where 0 <= it < 17
@@ -11,6 +12,8 @@ pub table Ring | pegs: Int | label: Str {
   classic      | 13        | "Classic"
   wide         | 17        | "Wide"
 }
+
+pub Ring is Json
 
 // The peg that's this many places clockwise.
 pub fn Ring.after(self, peg: Peg, places: u8) -> Peg { (peg + places) % @pegs }

@@ -1,5 +1,6 @@
 // The computer's players. Each weighs what a die gains for it against what the dice that it leaves
 // would gain for its opponent. None of them sees past the roll that's on the table.
+import json { Json }
 import ./game { Game, Slot, dice_per_roll, picks_per_roll }
 import ./hoop { Hoop }
 import ./ring { Die }
@@ -11,6 +12,8 @@ pub table Rival | label: Str | foresight: Int | wariness: Int {
   tassel        | "Tassel"   | 3              | 100
   arachne       | "Arachne"  | 5              | 100
 }
+
+pub Rival is Json
 
 // What the player who is about to pick can see.
 data Position { mine: Hoop, theirs: Hoop, dice: List<Die>, picks_left: Int }

@@ -1,0 +1,34 @@
+.page {
+  display: grid;
+  grid-template: auto 1fr / minmax(0, 1fr);
+  min-height: 100svh;
+  padding: 0.9rem 1.5rem;
+  overflow-x: clip;
+  background: radial-gradient(120% 80% at 50% 0, #2a2c5e, var(--night) 75%);
+}
+
+header { display: flex; align-items: center; justify-content: space-between; gap: 0.5rem }
+h1 { display: flex; align-items: center; gap: 0.5em; margin: 0; font-size: 1.5rem; white-space: nowrap }
+h1 img { width: 1.5em; height: 1.5em }
+
+/* The hoops are as large as the window's height allows. */
+main {
+  --hoop: minmax(0, max(20rem, 100svh - 15rem));
+  display: grid;
+  grid-template: "first middle second" / var(--hoop) 17.5rem var(--hoop);
+  place-content: center;
+  align-items: center;
+  gap: 1rem 1.75rem;
+  padding-block: 0.5rem;
+}
+
+@media (width < 960px) {
+  main { grid-template: "first second" "middle middle" / var(--hoop) var(--hoop) }
+}
+
+/* On a phone, the dice are under the thumb, with the first player's hoop just above them. */
+@media (width < 620px) {
+  .page { padding: 0.4rem 0.75rem }
+  h1 { font-size: 1.15rem }
+  main { grid-template: "second" "first" "middle" / minmax(0, 1fr); align-content: start; gap: 0.3rem; padding-block: 0.2rem }
+}

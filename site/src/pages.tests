@@ -1,0 +1,32 @@
+// Helpers for the page tests.
+import json
+import test_tabs { BrowserTab, css, open_blank_tab, wait }
+import ./game { Roll, picks_per_roll }
+import ./helpers { rolls_from }
+import ./record { Record }
+import ./rival { Rival }
+
+// Played from left to right, the first player winds 4 4 4 4 5 and closes a pentagram on the ninth
+// pick. The second winds 4 4 6 for one crossing, and snaps with a 5 on the eighth.
+pub const opening: List<Roll> = [[4, 4, 4, 4, 4, 1], [6, 4, 5, 5, 1, 2], [6, 1, 5, 2, 3, 4]]
+
+// Opens a saved game in which this many dice have been taken, from left to right.
+pub fn open_game(picks: Int, rolls: [Roll] = opening, rival: Rival? = none) -> BrowserTab {
+  var record = Record { ring: :classic, rival, rolls: rolls_from(rolls) }
+  for i in 0..picks { record.picks.push(i % picks_per_roll) }
+  tab = open_blank_tab()
+  tab.store(:local, "game", json.encode(record))
+  tab.visit("/")
+  tab
+}
+
+// Clicks each of these dice, at a person's pace.
+pub fn take_dice(tab: BrowserTab, slots: [Int]) {
+  for slot in slots {
+    tab.click(css("#die-{slot}"))
+    wait(3s)
+  }
+}
+
+// Each player's points at risk, and then their banked points.
+pub fn points(tab: BrowserTab) -> List<Text> { tab.texts(css(".player dd")) }

@@ -1,0 +1,45 @@
+.player { display: grid; gap: 0.6rem; min-width: 0 }
+.seat-first { grid-area: first }
+.seat-second { grid-area: second }
+
+header { display: flex; align-items: center; justify-content: space-between; padding-inline: 0.75rem }
+h2 { margin: 0; color: var(--seat); font-size: 1.7rem; line-height: 1.1 }
+.picks { margin: 0; color: var(--faint); font-size: 0.85rem }
+
+dl { display: flex; gap: 1.25rem; margin: 0 }
+dl > div { display: flex; flex-direction: column-reverse; align-items: center; gap: 0 }
+dt { color: var(--faint); font-size: 0.8rem; white-space: nowrap }
+dd { margin: 0; font: 700 2.3rem/1.1 var(--font-heading); font-variant-numeric: lining-nums }
+.banked dd { color: var(--seat) }
+.at-risk dd { font-weight: 400 }
+.nothing dd { color: var(--faint) }
+
+.board { position: relative; isolation: isolate }
+
+.board::before {
+  content: "";
+  position: absolute;
+  z-index: -1;
+  inset: 3%;
+  border-radius: 50%;
+  box-shadow: 0 1rem 2.5rem #000a;
+  transition: box-shadow 0.5s;
+}
+
+.active .board::before { box-shadow: 0 0 3rem color-mix(in srgb, var(--seat) 45%, transparent) }
+
+.ladder { display: flex; justify-content: center; gap: 0.25rem; color: var(--faint) }
+.ladder p { display: grid; margin: 0; padding: 0.25rem; font-size: 0.85rem; line-height: 1.25; text-align: end; white-space: nowrap }
+.ladder small { color: inherit; font-size: 0.72rem }
+.ladder .rung { flex: 0 1 2.5rem; border-radius: 0.5rem; background: #ffffff0d; text-align: center }
+.ladder .lit { background: var(--seat); color: var(--night) }
+
+@media (width < 620px) {
+  .player { grid-template-columns: 6.5rem minmax(0, 1fr); align-items: center; gap: 0 }
+  header { flex-direction: column; align-items: start; gap: 0.75rem; padding: 0 }
+  h2 { font-size: 1.4rem }
+  dl { flex-direction: row-reverse; gap: 0.75rem }
+  dd { font-size: 1.7rem }
+  .board { justify-self: center; width: min(100%, max(12rem, 50svh - 9.25rem)) }
+  .ladder { display: none }
+}

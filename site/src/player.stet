@@ -1,0 +1,53 @@
+// One player's side of the table: their points, their hoop and their next bonus.
+import ./game { Seat }
+import ./hoop_picture { HoopPicture }
+import ./session
+import ./thread { star_bonus }
+
+pub view Player(seat: Seat) {
+  live hoop = session.current.hoop(seat)
+  live name = session.setup.name(seat)
+  live description = "A hoop with {@hoop.stars.size.with_noun("star", "stars")}"
+    + " and {@hoop.thread.strands.size.with_noun("open strand", "open strands")}"
+
+  <section
+    class="player seat-{seat.name}"
+    class.active={session.current.turn() == seat}
+    aria-label={@name}
+  >
+    <header>
+      <hgroup>
+        <h2>{@name}</h2>
+        <p class="picks">
+          "{session.current.picks_left_for(seat).with_noun("pick", "picks")} left"
+        </p>
+      </hgroup>
+      <dl>
+        <div class="at-risk" class.nothing={@hoop.at_risk() == 0}>
+          <dt>"At risk"</dt>
+          <dd>"{@hoop.at_risk()}"</dd>
+        </div>
+        <div class="banked"><dt>"Banked"</dt><dd>"{@hoop.score()}"</dd></div>
+      </dl>
+    </header>
+    <div class="board">
+      <HoopPicture hoop={@hoop} seat={seat} label={@description}/>
+    </div>
+    <BonusLadder strands_if_closed={@hoop.thread.strands.size + 1}/>
+  </section>
+}
+
+// Lights the bonus that the thread would earn if its next strand closed it.
+view BonusLadder(strands_if_closed: Int) {
+  <div class="ladder">
+    <p><b>"Star bonus"</b> <small>"for strands"</small></p>
+    for strands in 3..=8 {
+      <p class="rung" class.lit={min(strands_if_closed, 8) == strands}>
+        <b>"+{star_bonus(strands)}"</b>
+        <small>
+          if strands == 8 { "8+" } else { "{strands}" }
+        </small>
+      </p>
+    }
+  </div>
+}

@@ -1,0 +1,51 @@
+.tray { grid-area: middle; display: grid; gap: 0.75rem; min-width: 0; text-align: center }
+
+h2 { margin: 0; color: var(--seat); font-size: 1.4rem }
+.roll-count { margin: 0; color: var(--faint); font-size: 0.85rem }
+
+.dice {
+  display: grid;
+  grid-template-columns: repeat(3, minmax(0, 1fr));
+  gap: 0.7rem 0.2rem;
+  padding: 1.2rem 0.7rem 0.8rem;
+  border: 3px solid #8a5b32;
+  border-radius: 1.4rem;
+  background: radial-gradient(#1d2452, #0d1029);
+  box-shadow: inset 0 0.2rem 1rem #000a, 0 1rem 2rem #0006;
+}
+
+.die {
+  display: grid;
+  grid-template-columns: minmax(0, 1fr);
+  justify-items: center;
+  align-content: start;
+  gap: 0.6rem;
+  padding: 0;
+  background: none;
+  opacity: 1;
+  touch-action: manipulation;
+}
+
+.cube {
+  width: min(4rem, 84%);
+  border-radius: 21%;
+  box-shadow: 0 0.25rem 0 color-mix(in srgb, var(--face, #f7efdd) 62%, black), 0 0.5rem 0.7rem #0009;
+  transition: translate 0.15s, scale 0.3s, opacity 0.3s;
+}
+
+.die[aria-disabled="true"] { cursor: default }
+.taken .cube { opacity: 0.2; scale: 0.8 }
+
+.caption { min-height: 1lh; font-size: 0.85rem; font-weight: 700; white-space: nowrap }
+.taken .caption { color: var(--faint); font-weight: 400 }
+
+@media (width < 960px) {
+  .tray { gap: 0.5rem }
+  header { display: flex; align-items: baseline; justify-content: space-between }
+  .dice { grid-template-columns: repeat(6, minmax(0, 1fr)); gap: 0; padding: 0.7rem 0.3rem 0.4rem; border-radius: 1rem }
+}
+
+@media (width < 620px) {
+  h2 { font-size: 1.15rem }
+  .caption { font-size: 0.72rem }
+}
