@@ -20,3 +20,8 @@ h2, h3 { font-family: var(--font-heading) }
 
 .seat-first { --seat: #ffc857 }
 .seat-second { --seat: #55e0d2 }
+
+/* A die and its marks are colored by what it would do. */
+.winds { --face: #f7efdd }
+.closes { --face: var(--gold) }
+.snaps { --face: var(--alarm) }

@@ -4,7 +4,7 @@ import ./game { Seat }
 import ./geometry { path_along, peg_point }
 import ./hoop { Hoop }
 
-pub view HoopPicture(hoop: Hoop, seat: Seat, label: Str) {
+pub view HoopPicture(hoop: Hoop, seat: Seat, label: Str, children: view()) {
   <svg class="hoop" viewBox="-132 -132 264 264" role="img" aria-label={label}>
     <Frame/>
     for i, star in hoop.stars key i {
@@ -17,6 +17,7 @@ pub view HoopPicture(hoop: Hoop, seat: Seat, label: Str) {
       }
       <Pegs hoop={hoop}/>
     </g>
+    children()
   </svg>
 }
 

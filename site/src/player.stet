@@ -1,4 +1,5 @@
 // One player's side of the table: their points, their hoop and their next bonus.
+import ./aiming { Aim, Landings }
 import ./game { Seat }
 import ./hoop_picture { HoopPicture }
 import ./session
@@ -7,14 +8,11 @@ import ./thread { star_bonus }
 pub view Player(seat: Seat) {
   live hoop = session.current.hoop(seat)
   live name = session.setup.name(seat)
+  live has_turn = session.current.turn() == seat
   live description = "A hoop with {@hoop.stars.size.with_noun("star", "stars")}"
     + " and {@hoop.thread.strands.size.with_noun("open strand", "open strands")}"
 
-  <section
-    class="player seat-{seat.name}"
-    class.active={session.current.turn() == seat}
-    aria-label={@name}
-  >
+  <section class="player seat-{seat.name}" class.active={@has_turn} aria-label={@name}>
     <header>
       <hgroup>
         <h2>{@name}</h2>
@@ -31,7 +29,10 @@ pub view Player(seat: Seat) {
       </dl>
     </header>
     <div class="board">
-      <HoopPicture hoop={@hoop} seat={seat} label={@description}/>
+      <HoopPicture hoop={@hoop} seat={seat} label={@description}>
+        <Landings seat={seat}/>
+        if @has_turn and session.aimed_step is some(step) { <Aim ring={@hoop.ring} step={step}/> }
+      </HoopPicture>
     </div>
     <BonusLadder strands_if_closed={@hoop.thread.strands.size + 1}/>
   </section>

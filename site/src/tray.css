@@ -6,8 +6,8 @@ h2 { margin: 0; color: var(--seat); font-size: 1.4rem }
 .dice {
   display: grid;
   grid-template-columns: repeat(3, minmax(0, 1fr));
-  gap: 0.7rem 0.2rem;
-  padding: 1.2rem 0.7rem 0.8rem;
+  gap: 0.5rem 0.2rem;
+  padding: 1.3rem 0.7rem 0.5rem;
   border: 3px solid #8a5b32;
   border-radius: 1.4rem;
   background: radial-gradient(#1d2452, #0d1029);
@@ -29,23 +29,31 @@ h2 { margin: 0; color: var(--seat); font-size: 1.4rem }
 .cube {
   width: min(4rem, 84%);
   border-radius: 21%;
-  box-shadow: 0 0.25rem 0 color-mix(in srgb, var(--face, #f7efdd) 62%, black), 0 0.5rem 0.7rem #0009;
+  box-shadow: 0 0.25rem 0 color-mix(in srgb, var(--face) 62%, black), 0 0.5rem 0.7rem #0009;
   transition: translate 0.15s, scale 0.3s, opacity 0.3s;
 }
 
 .die[aria-disabled="true"] { cursor: default }
+.lifted .cube { translate: 0 -0.3rem }
+.closes .cube { filter: drop-shadow(0 0 0.6rem var(--gold)) }
 .taken .cube { opacity: 0.2; scale: 0.8 }
 
-.caption { min-height: 1lh; font-size: 0.85rem; font-weight: 700; white-space: nowrap }
+.under { display: grid; align-content: start; height: 2lh; font-size: 0.9rem; line-height: 1.15; white-space: nowrap }
+.blocks { color: #c3b0ff; font-size: 0.85em }
+.caption { color: var(--face); font-weight: 700 }
 .taken .caption { color: var(--faint); font-weight: 400 }
+
+.forecast { min-height: 3lh; margin: 0; font-size: 0.95rem; line-height: 1.35; text-wrap: balance }
 
 @media (width < 960px) {
   .tray { gap: 0.5rem }
+  .forecast { min-height: 2lh }
   header { display: flex; align-items: baseline; justify-content: space-between }
   .dice { grid-template-columns: repeat(6, minmax(0, 1fr)); gap: 0; padding: 0.7rem 0.3rem 0.4rem; border-radius: 1rem }
 }
 
 @media (width < 620px) {
   h2 { font-size: 1.15rem }
-  .caption { font-size: 0.72rem }
+  .under { font-size: 0.75rem }
+  .forecast { font-size: 0.85rem }
 }

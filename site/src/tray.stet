@@ -1,7 +1,10 @@
 // The shared roll, in the middle of the table.
 import ./die_face { DieFace }
+import ./dyes { tone }
 import ./game { Slot, dice_per_roll, rolls_per_game }
+import ./hints
 import ./session
+import ./words
 
 pub view Tray() {
   <section class="tray" aria-label="The shared roll">
@@ -14,23 +17,49 @@ pub view Tray() {
     <div class="dice">
       for slot in 0..dice_per_roll { <DieButton slot={slot}/> }
     </div>
+    <Forecast/>
   </section>
+}
+
+view Forecast() {
+  <p class="forecast">
+    if session.aimed_slot is some(slot) and session.aimed_step is some(step) {
+      {words.forecast(step)}
+      if hints.points_blocked(session.current, slot) is some(blocked) {
+        " It blocks a star worth {blocked}."
+      }
+    } else if session.current.roll_index() == 0 {
+      "Cross strands for points, and get back to your ★ peg to bank them."
+    }
+  </p>
 }
 
 // It's never `disabled`, since that would take the keyboard's focus away after every pick.
 view DieButton(slot: Slot) {
   live die = session.current.roll()[slot]
   live taker = session.current.move_that_took(slot).map(move => session.setup.name(move.seat))
+  live step = session.current.preview(slot)
 
   <button
     id="die-{slot}"
-    class="plain die"
+    class="plain die {tone(@step?.outcome else :winds)}"
     class.taken={@taker is not none}
+    class.lifted={@step is not none and session.aimed_slot == slot}
     aria-label="Skip {@die}"
-    aria-disabled={not session.current.can_pick(slot)}
+    aria-describedby="caption-{slot}"
+    aria-disabled={@step is none}
+    on.pointermove={session.aim(slot)}
+    on.pointerleave={session.aim(none)}
+    on.focus={session.aim(slot)}
+    on.blur={session.aim(none)}
     on.click={session.pick(slot)}
   >
     <span class="cube" key={session.current.roll_index()}><DieFace die={@die}/></span>
-    <span class="caption">{@taker else ""}</span>
+    <span id="caption-{slot}" class="under">
+      <span class="caption">{@step.map(words.caption) else @taker else ""}</span>
+      if @step is not none and hints.points_blocked(session.current, slot) is some(blocked) {
+        <span class="blocks">"Blocks {blocked}"</span>
+      }
+    </span>
   </button>
 }

@@ -1,0 +1,53 @@
+// The marks that show on a hoop where the dice lead, and what one of them would do.
+import ./die_face { DieShape }
+import ./dyes { tone }
+import ./game { Seat }
+import ./geometry { crossing_point, path_along, peg_point }
+import ./hints
+import ./hoop { Step }
+import ./ring { Ring }
+import ./session
+
+const rim_radius = 121.0
+
+// A small die on the rim beside each peg that's in reach. These are for the pointer alone, since
+// the keyboard has the tray.
+pub view Landings(seat: Seat) {
+  live is_choosing = session.current.turn() == seat
+
+  for option in hints.options(session.current, seat) {
+    point = peg_point(session.setup.ring, option.step.strand.to, radius: rim_radius)
+    <g class={tone(option.step.outcome)} class.waiting={not @is_choosing}>
+      if @is_choosing {
+        <path class="route" d={path_along(session.setup.ring, [option.step.strand])}/>
+      }
+      <g
+        class="landing"
+        transform="translate({point.x} {point.y}) scale(0.85)"
+        on.pointermove={if @is_choosing { session.aim(option.slot) }}
+        on.pointerleave={session.aim(none)}
+        on.click={if @is_choosing { session.pick(option.slot) }}
+      >
+        <circle r="26" fill="transparent"/>
+        <DieShape die={option.step.die}/>
+      </g>
+    </g>
+  }
+}
+
+pub view Aim(ring: Ring, step: Step) {
+  <g class="aim {tone(step.outcome)}">
+    <path class="aimed" d={path_along(ring, [step.strand])}/>
+    for i, other in step.crossed key i {
+      point = crossing_point(ring, step.strand, other)
+      <circle class="crossing" cx={point.x} cy={point.y} r="3.2"/>
+    }
+    for count in 1..=step.die {
+      point = peg_point(ring, ring.after(step.strand.from, u8(count)))
+      <g class="skipped" transform="translate({point.x} {point.y})">
+        <circle r="6.5"/>
+        <text y="3">"{count}"</text>
+      </g>
+    }
+  </g>
+}

@@ -1,0 +1,54 @@
+import test_tabs { css }
+import ./pages { open_game, points }
+
+with test_tabs
+
+test "each die says who took it, or what it would do" {
+  // The first player is on peg 7 of the pentagram, with a 5, a 1 and a 2 to choose from.
+  expect open_game(8).texts(css(".caption")) == ["Moon", "Sun", "Moon", "Bank 11", "+0", "+0"]
+  expect open_game(7).texts(css(".caption")) == ["Moon", "Sun", "Snap", "Snap", "+2", "+2"]
+  expect open_game(10).texts(css(".caption")) == ["+4", "+2", "+3", "+2", "+2", "+4"]
+}
+
+test "pointing at a die draws its strand, its crossings and the pegs that it skips" {
+  tab = open_game(10)
+  tab.hover("Skip 5")
+  expect tab.attribute(css(".seat-first .aimed"), "d") == "M46.5,-88.5 L-23.9,97.1"
+  expect tab.count(css(".crossing")) == 3
+  expect tab.texts(css(".skipped")) == ["1", "2", "3", "4", "5"]
+  expect tab.attribute(css(".skipped", text: "1"), "transform") == "translate(82.3 -56.8)"
+  expect tab.is_visible("Skip 5 pegs and cross 3 strands.")
+  tab.hover(css("h1"))
+  expect tab.count(css(".aimed")) == 0
+}
+
+test "the keyboard's focus previews a die too" {
+  tab = open_game(7)
+  tab.focus(css("#die-2"))
+  expect tab.is_visible("That repeats a strand, so the thread would snap and lose 1 point.")
+  tab.press("enter")
+  tab.press("tab")
+  expect tab.is_visible("Skip 5 pegs and close the star: 5 for crossings, and a bonus of 6.")
+}
+
+test "a die on the rim can be taken, but only from the hoop whose turn it is" {
+  tab = open_game(7)
+  tab.click(css(".seat-first .closes .landing"))
+  expect points(tab) == ["3", "0", "1", "0"]
+  tab.click(css(".seat-second .snaps .landing"))
+  expect tab.attribute(css(".closes .landing"), "transform") == "translate(0 -121) scale(0.85)"
+  tab.click(css(".seat-first .closes .landing"))
+  expect points(tab) == ["0", "11", "0", "0"]
+}
+
+test "the only die that closes the other player's star is marked as a block" {
+  tab = open_game(3, rolls: [[3, 1, 3, 2, 4, 2]])
+  expect tab.texts(css(".blocks")) == ["Blocks 1"]
+  tab.hover("Skip 4")
+  expect tab.is_visible("Skip 4 pegs, crossing nothing. It blocks a star worth 1.")
+}
+
+test "a die is no block if it has a twin, or if the roll ends with this pick" {
+  expect open_game(3, rolls: [[3, 1, 3, 2, 4, 4]]).count(css(".blocks")) == 0
+  expect open_game(4, rolls: [[1, 3, 1, 3, 4, 2]]).count(css(".blocks")) == 0
+}

@@ -1,0 +1,25 @@
+// The page's sentences about dice and moves.
+import ./hoop { Step }
+
+// This has to fit under a die.
+pub fn caption(step: Step) -> Text {
+  match step.outcome {
+    :winds => "+{step.crossed.size}"
+    :closes(banked, _) => "Bank {banked}"
+    :snaps(_) => "Snap"
+  }
+}
+
+pub fn forecast(step: Step) -> Text {
+  skip = "Skip {step.die.with_noun("peg", "pegs")}"
+  match step.outcome {
+    :winds if step.crossed.is_empty() => "{skip}, crossing nothing."
+    :winds => "{skip} and cross {step.crossed.size.with_noun("strand", "strands")}."
+    :closes(banked, bonus) =>
+      "{skip} and close the star: {banked - bonus} for crossings, and a bonus of {bonus}."
+    :snaps(0) => "That repeats a strand, so the thread would snap."
+    :snaps(lost) => "That repeats a strand, so the thread would snap and lose {points(lost)}."
+  }
+}
+
+pub fn points(count: Int) -> Text { count.with_noun("point", "points") }
