@@ -13,7 +13,7 @@ const rim_radius = 121.0
 // A small die on the rim beside each peg that's in reach. These are for the pointer alone, since
 // the keyboard has the tray.
 pub view Landings(seat: Seat) {
-  live is_choosing = session.current.turn() == seat
+  live is_choosing = session.current.turn() == seat and not session.is_rivals_turn
 
   for option in hints.options(session.current, seat) {
     point = peg_point(session.setup.ring, option.step.strand.to, radius: rim_radius)

@@ -5,17 +5,18 @@ import ./record { Record }
 import ./ring { Ring }
 import ./rival { Rival }
 
-var first_deal = deal(:classic, none)
+var first_deal = deal(:classic, :bobbin)
 live saved = storage.slot("game", @first_deal)
 
 pub live setup = @saved.value
 pub live current = @setup.replay()
+pub live is_rivals_turn = @setup.rival is not none and @current.turn() == :second
 
-// The die that the pointer or the keyboard's focus is on.
-pub var aimed_slot: Slot? = none
+// A person aims with the pointer or the focus. A rival shows its choice just before it takes it.
+var persons_aim: Slot? = none
+var rivals_aim: Slot? = none
+pub live aimed_slot = if @is_rivals_turn { @rivals_aim } else { @persons_aim }
 pub live aimed_step = if @aimed_slot is some(slot) { @current.preview(slot) } else { none }
-
-pub fn aim(slot: Slot?) { @aimed_slot = slot }
 
 fn deal(ring: Ring, rival: Rival?) -> Record {
   Record { ring, rival, rolls: List.filled_by(rolls_per_game, _ => roll_dice()) }
@@ -27,9 +28,36 @@ fn roll_dice() -> Roll {
   roll
 }
 
+pub fn aim(slot: Slot?) { @persons_aim = slot }
+
+// Takes a die for a person, if it's theirs to take.
 pub fn pick(slot: Slot) {
-  if not @current.can_pick(slot) { return }
-  @aimed_slot = none
-  seen = @setup
+  if not @is_rivals_turn and not let_dice_settle.running and @current.can_pick(slot) { play(slot) }
+}
+
+fn play(slot: Slot) {
+  (seen, roll_index) = (@setup, @current.roll_index())
   @saved.change(it => it.add_pick(slot, seen))
+  if @persons_aim == slot { @persons_aim = none }
+  if @current.roll_index() != roll_index { let_dice_settle() }
+}
+
+// Without this pause, a double click on a roll's last pick would take a die from the next roll too.
+action let_dice_settle() {
+  restart if running
+
+  await sleep(600ms)
+}
+
+task take_rivals_turn {
+  run while @is_rivals_turn
+  restart on @setup
+
+  @rivals_aim = none
+  rival = @setup.rival else return
+  await sleep(900ms)
+  slot = rival.choose(@current) else return
+  @rivals_aim = slot
+  await sleep(700ms)
+  play(slot)
 }

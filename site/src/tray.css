@@ -23,6 +23,7 @@ h2 { margin: 0; color: var(--seat); font-size: 1.4rem }
   padding: 0;
   background: none;
   opacity: 1;
+  transition: opacity 0.3s;
   touch-action: manipulation;
 }
 
@@ -36,6 +37,7 @@ h2 { margin: 0; color: var(--seat); font-size: 1.4rem }
 .die[aria-disabled="true"] { cursor: default }
 .lifted .cube { translate: 0 -0.3rem }
 .closes .cube { filter: drop-shadow(0 0 0.6rem var(--gold)) }
+.theirs .die:not(.lifted, .taken) { opacity: 0.55 }
 .taken .cube { opacity: 0.2; scale: 0.8 }
 
 .under { display: grid; align-content: start; height: 2lh; font-size: 0.9rem; line-height: 1.15; white-space: nowrap }
@@ -43,11 +45,8 @@ h2 { margin: 0; color: var(--seat); font-size: 1.4rem }
 .caption { color: var(--face); font-weight: 700 }
 .taken .caption { color: var(--faint); font-weight: 400 }
 
-.forecast { min-height: 3lh; margin: 0; font-size: 0.95rem; line-height: 1.35; text-wrap: balance }
-
 @media (width < 960px) {
   .tray { gap: 0.5rem }
-  .forecast { min-height: 2lh }
   header { display: flex; align-items: baseline; justify-content: space-between }
   .dice { grid-template-columns: repeat(6, minmax(0, 1fr)); gap: 0; padding: 0.7rem 0.3rem 0.4rem; border-radius: 1rem }
 }
@@ -55,5 +54,4 @@ h2 { margin: 0; color: var(--seat); font-size: 1.4rem }
 @media (width < 620px) {
   h2 { font-size: 1.15rem }
   .under { font-size: 0.75rem }
-  .forecast { font-size: 0.85rem }
 }

@@ -1,4 +1,5 @@
 // The shared roll, in the middle of the table.
+import ./commentary { Commentary }
 import ./die_face { DieFace }
 import ./dyes { tone }
 import ./game { Slot, dice_per_roll, rolls_per_game }
@@ -10,28 +11,15 @@ pub view Tray() {
   <section class="tray" aria-label="The shared roll">
     <header>
       if session.current.turn() is some(seat) {
-        <h2 class="seat-{seat.name}">"{session.setup.name(seat)} to pick"</h2>
+        <h2 class="seat-{seat.name}">{words.prompt(session.setup, seat)}</h2>
       }
       <p class="roll-count">"Roll {session.current.roll_index() + 1} of {rolls_per_game}"</p>
     </header>
-    <div class="dice">
+    <div class="dice" class.theirs={session.is_rivals_turn}>
       for slot in 0..dice_per_roll { <DieButton slot={slot}/> }
     </div>
-    <Forecast/>
+    <Commentary/>
   </section>
-}
-
-view Forecast() {
-  <p class="forecast">
-    if session.aimed_slot is some(slot) and session.aimed_step is some(step) {
-      {words.forecast(step)}
-      if hints.points_blocked(session.current, slot) is some(blocked) {
-        " It blocks a star worth {blocked}."
-      }
-    } else if session.current.roll_index() == 0 {
-      "Cross strands for points, and get back to your ★ peg to bank them."
-    }
-  </p>
 }
 
 // It's never `disabled`, since that would take the keyboard's focus away after every pick.
@@ -47,7 +35,7 @@ view DieButton(slot: Slot) {
     class.lifted={@step is not none and session.aimed_slot == slot}
     aria-label="Skip {@die}"
     aria-describedby="caption-{slot}"
-    aria-disabled={@step is none}
+    aria-disabled={@step is none or session.is_rivals_turn}
     on.pointermove={session.aim(slot)}
     on.pointerleave={session.aim(none)}
     on.focus={session.aim(slot)}

@@ -1,5 +1,15 @@
 // The page's sentences about dice and moves.
+import ./game { Seat }
 import ./hoop { Step }
+import ./record { Record }
+
+pub fn prompt(record: Record, seat: Seat) -> Text {
+  match (record.rival, seat) {
+    (some(_), :first) => "Take a die"
+    (some(rival), :second) => "{rival.label} is choosing…"
+    (none, _) => "{record.name(seat)}, take a die"
+  }
+}
 
 // This has to fit under a die.
 pub fn caption(step: Step) -> Text {
@@ -19,6 +29,17 @@ pub fn forecast(step: Step) -> Text {
       "{skip} and close the star: {banked - bonus} for crossings, and a bonus of {bonus}."
     :snaps(0) => "That repeats a strand, so the thread would snap."
     :snaps(lost) => "That repeats a strand, so the thread would snap and lose {points(lost)}."
+  }
+}
+
+pub fn report(name: Str, step: Step) -> Text {
+  took = "{name} took a {step.die}"
+  match step.outcome {
+    :winds if step.crossed.is_empty() => "{took}."
+    :winds => "{took} and crossed {step.crossed.size.with_noun("strand", "strands")}."
+    :closes(banked, _) => "{took}, closed a star and banked {points(banked)}."
+    :snaps(0) => "{took} and snapped the thread."
+    :snaps(lost) => "{took}, snapped the thread and lost {points(lost)}."
   }
 }
 

@@ -1,0 +1,15 @@
+/* The rows have fixed heights, so that the dice don't move under the pointer as the words change. */
+.commentary { display: grid; grid-template-rows: 4.4rem 6rem; font-size: 0.9rem; line-height: 1.35 }
+
+p { margin: 0 }
+.forecast { grid-area: 1 / 1; text-wrap: balance }
+.moves { grid-area: 2 / 1; display: grid; align-content: start; gap: 0.4rem }
+.moves p { padding-left: 0.6rem; border-left: 3px solid var(--seat); text-align: start }
+.moves p:not(:last-child) { color: var(--faint) }
+
+/* On a small screen, a forecast takes the place of the moves, which screen readers still hear. */
+@media (width < 960px) {
+  .commentary { grid-template-rows: minmax(2.8rem, auto); font-size: 0.85rem }
+  .moves { grid-area: 1 / 1 }
+  .forecast + .moves { opacity: 0 }
+}

@@ -1,0 +1,39 @@
+// The words under the dice: what a die would do, and what has just happened.
+import ./game { picks_per_roll }
+import ./hints
+import ./session
+import ./words
+
+pub view Commentary() {
+  <div class="commentary"><Forecast/><LatestMoves/></div>
+}
+
+view Forecast() {
+  if session.aimed_slot is some(slot)
+      and session.aimed_step is some(step)
+      and not session.is_rivals_turn {
+    <p class="forecast">
+      {words.forecast(step)}
+      if hints.points_blocked(session.current, slot) is some(blocked) {
+        " It blocks a star worth {blocked}."
+      }
+    </p>
+  } else if session.current.roll_index() == 0 {
+    <p class="forecast">
+      "A die skips that many pegs. Cross strands for points, then land on your ★ peg to bank them."
+    </p>
+  } else if session.current.picks_left() <= picks_per_roll {
+    <p class="forecast">"Last roll! A thread that's left open scores nothing."</p>
+  }
+}
+
+view LatestMoves() {
+  live moves = session.current.moves
+
+  <div class="moves" role="log" aria-label="The latest moves">
+    for i in max(@moves.size - 2, 0)..@moves.size {
+      move = @moves.get(i) else continue
+      <p class="seat-{move.seat.name}">{words.report(session.setup.name(move.seat), move.step)}</p>
+    }
+  </div>
+}

@@ -1,0 +1,63 @@
+import test_tabs { css, open_tab, wait }
+import ./pages { open_game, points, take_dice }
+
+with test_tabs
+
+test "the rival shows its choice, takes it and hands the turn back" {
+  tab = open_game(2, rolls: [[3, 1, 3, 2, 4, 2]], rival: :tassel)
+  tab.click(css("#die-2"))
+  expect tab.is_visible("Tassel is choosing…")
+  wait(1s)
+  expect tab.count(css(".seat-second .skipped")) == 4
+  wait(1s)
+  expect tab.texts(css(".moves p")) == ["You took a 3.", "Tassel took a 4."]
+  expect tab.is_visible("Take a die")
+}
+
+test "a person can't pick for the rival" {
+  tab = open_game(1, rival: :bobbin)
+  tab.fire_event(css("#die-5"), "click")
+  expect tab.count(css(".taken")) == 1
+}
+
+test "a reload in the middle of the rival's turn gives it just one pick" {
+  tab = open_game(1, rival: :bobbin)
+  wait(1s)
+  tab.reload()
+  wait(10s)
+  expect tab.count(css(".taken")) == 2
+}
+
+test "two tabs share one game, and the rival picks once between them" {
+  tab = open_game(0, rival: :arachne)
+  other = open_tab("/")
+  tab.click(css("#die-0"))
+  other.fire_event(css("#die-1"), "click")
+  wait(10s)
+  expect (tab.count(css(".taken")), other.count(css(".taken"))) == (2, 2)
+}
+
+test "a double click on a roll's last pick takes nothing from the next roll" {
+  tab = open_game(4)
+  tab.double_click(css("#die-4"))
+  expect tab.is_visible("Roll 2 of 10") and tab.is_visible("Moon, take a die")
+}
+
+test "the latest moves are told in words" {
+  tab = open_game(7)
+  expect tab.texts(css(".moves p"))
+    == ["Moon took a 6 and crossed 1 strand.", "Sun took a 4 and crossed 2 strands."]
+  take_dice(tab, [2, 3])
+  expect tab.texts(css(".moves p")) == [
+    "Moon took a 5, snapped the thread and lost 1 point.",
+    "Sun took a 5, closed a star and banked 11 points.",
+  ]
+}
+
+test "the last roll comes with a warning" {
+  warning = "Last roll! A thread that's left open scores nothing."
+  tab = open_game(44)
+  expect not tab.is_visible(warning)
+  take_dice(tab, [4])
+  expect tab.is_visible(warning)
+}
