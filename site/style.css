@@ -25,3 +25,7 @@ h2, h3 { font-family: var(--font-heading) }
 .winds { --face: #f7efdd }
 .closes { --face: var(--gold) }
 .snaps { --face: var(--alarm) }
+
+@media (prefers-reduced-motion: reduce) {
+  *, ::before { animation: none !important; transition: none !important }
+}

@@ -1,4 +1,5 @@
 .landing { cursor: pointer; filter: drop-shadow(0 1px 1.5px #000c) }
+.passed-over { opacity: 0.35 }
 .waiting .landing { cursor: default }
 .waiting.winds { --face: #a8a5b3 }
 

@@ -23,6 +23,9 @@ pub view Landings(seat: Seat) {
       }
       <g
         class="landing"
+        class.passed-over={
+          @is_choosing and session.aimed_step is some(aimed) and aimed != option.step
+        }
         transform="translate({point.x} {point.y}) scale(0.85)"
         on.pointermove={if @is_choosing { session.aim(option.slot) }}
         on.pointerleave={session.aim(none)}

@@ -23,7 +23,12 @@
   stroke: currentColor;
   stroke-width: 1.2;
   filter: drop-shadow(0 0 3px currentColor);
+  animation: shine 1.8s ease-out;
 }
 
-.strand { fill: none; stroke: currentColor; stroke-width: 2.6 }
-.twist { fill: none; stroke: #fffb; stroke-width: 1; stroke-dasharray: 2 3.5 }
+.strand { fill: none; stroke: currentColor; stroke-width: 2.6; stroke-dasharray: 1 2; animation: pull 0.4s ease-out }
+.twist { fill: none; stroke: #fffb; stroke-width: 1; stroke-dasharray: 2 3.5; animation: appear 0.2s 0.35s backwards }
+
+@keyframes pull { from { stroke-dashoffset: 1 } }
+@keyframes appear { from { opacity: 0 } }
+@keyframes shine { from { fill-opacity: 0.9; stroke: white; stroke-width: 3 } }

@@ -9,7 +9,7 @@ h2 { margin: 0; color: var(--seat); font-size: 1.7rem; line-height: 1.1 }
 dl { display: flex; gap: 1.25rem; margin: 0 }
 dl > div { display: flex; flex-direction: column-reverse; align-items: center; gap: 0 }
 dt { color: var(--faint); font-size: 0.8rem; white-space: nowrap }
-dd { margin: 0; font: 700 2.3rem/1.1 var(--font-heading); font-variant-numeric: lining-nums }
+dd { margin: 0; font: 700 2.3rem/1.1 var(--font-heading); font-variant-numeric: lining-nums; animation: pop 0.5s }
 .banked dd { color: var(--seat) }
 .at-risk dd { font-weight: 400 }
 .nothing dd { color: var(--faint) }
@@ -33,6 +33,8 @@ dd { margin: 0; font: 700 2.3rem/1.1 var(--font-heading); font-variant-numeric: 
 .ladder small { color: inherit; font-size: 0.72rem }
 .ladder .rung { flex: 0 1 2.5rem; border-radius: 0.5rem; background: #ffffff0d; text-align: center }
 .ladder .lit { background: var(--seat); color: var(--night) }
+
+@keyframes pop { 30% { scale: 1.35 } }
 
 @media (width < 620px) {
   .player { grid-template-columns: 6.5rem minmax(0, 1fr); align-items: center; gap: 0 }

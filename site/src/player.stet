@@ -1,5 +1,6 @@
 // One player's side of the table: their points, their hoop and their next bonus.
 import ./aiming { Aim, Landings }
+import ./flourish { Flourish }
 import ./game { Seat }
 import ./hoop_picture { HoopPicture }
 import ./session
@@ -23,15 +24,18 @@ pub view Player(seat: Seat) {
       <dl>
         <div class="at-risk" class.nothing={@hoop.at_risk() == 0}>
           <dt>"At risk"</dt>
-          <dd>"{@hoop.at_risk()}"</dd>
+          <dd key={@hoop.at_risk()}>"{@hoop.at_risk()}"</dd>
         </div>
-        <div class="banked"><dt>"Banked"</dt><dd>"{@hoop.score()}"</dd></div>
+        <div class="banked"><dt>"Banked"</dt><dd key={@hoop.score()}>"{@hoop.score()}"</dd></div>
       </dl>
     </header>
     <div class="board">
       <HoopPicture hoop={@hoop} seat={seat} label={@description}>
         <Landings seat={seat}/>
         if @has_turn and session.aimed_step is some(step) { <Aim ring={@hoop.ring} step={step}/> }
+        for place, move in session.fresh_moves {
+          if move.seat == seat { <Flourish hoop={@hoop} move={move}/> }
+        }
       </HoopPicture>
     </div>
     <BonusLadder strands_if_closed={@hoop.thread.strands.size + 1}/>

@@ -1,6 +1,6 @@
 // The game that's being played. It's kept in the browser, so it outlasts a reload.
 import storage
-import ./game { Roll, Slot, dice_per_roll, rolls_per_game }
+import ./game { Move, Roll, Slot, dice_per_roll, rolls_per_game }
 import ./record { Record }
 import ./ring { Ring }
 import ./rival { Rival }
@@ -17,6 +17,9 @@ var persons_aim: Slot? = none
 var rivals_aim: Slot? = none
 pub live aimed_slot = if @is_rivals_turn { @rivals_aim } else { @persons_aim }
 pub live aimed_step = if @aimed_slot is some(slot) { @current.preview(slot) } else { none }
+
+// The moves that are still being animated, by their place in the game.
+pub var fresh_moves = Map<Int, Move>()
 
 fn deal(ring: Ring, rival: Rival?) -> Record {
   Record { ring, rival, rolls: List.filled_by(rolls_per_game, _ => roll_dice()) }
@@ -40,6 +43,15 @@ fn play(slot: Slot) {
   @saved.change(it => it.add_pick(slot, seen))
   if @persons_aim == slot { @persons_aim = none }
   if @current.roll_index() != roll_index { let_dice_settle() }
+  if @current.moves.last() is some(move) { show_move(@current.moves.size, move) }
+}
+
+action show_move(place: Int, move: Move) {
+  overlap if running
+
+  @fresh_moves[place] = move
+  await sleep(2s)
+  @fresh_moves.retain((other, _) => other != place)
 }
 
 // Without this pause, a double click on a roll's last pick would take a die from the next roll too.

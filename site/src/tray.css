@@ -32,6 +32,7 @@ h2 { margin: 0; color: var(--seat); font-size: 1.4rem }
   border-radius: 21%;
   box-shadow: 0 0.25rem 0 color-mix(in srgb, var(--face) 62%, black), 0 0.5rem 0.7rem #0009;
   transition: translate 0.15s, scale 0.3s, opacity 0.3s;
+  animation: tumble 0.45s ease-out backwards;
 }
 
 .die[aria-disabled="true"] { cursor: default }
@@ -44,6 +45,11 @@ h2 { margin: 0; color: var(--seat); font-size: 1.4rem }
 .blocks { color: #c3b0ff; font-size: 0.85em }
 .caption { color: var(--face); font-weight: 700 }
 .taken .caption { color: var(--faint); font-weight: 400 }
+
+@keyframes tumble {
+  from { opacity: 0; transform: translateY(-2.5rem) rotate(-220deg) scale(0.5) }
+  70% { opacity: 1; transform: translateY(0.2rem) rotate(12deg) }
+}
 
 @media (width < 960px) {
   .tray { gap: 0.5rem }

@@ -42,7 +42,9 @@ view DieButton(slot: Slot) {
     on.blur={session.aim(none)}
     on.click={session.pick(slot)}
   >
-    <span class="cube" key={session.current.roll_index()}><DieFace die={@die}/></span>
+    <span class="cube" key={session.current.roll_index()} style.animation-delay="{slot * 35}ms">
+      <DieFace die={@die}/>
+    </span>
     <span id="caption-{slot}" class="under">
       <span class="caption">{@step.map(words.caption) else @taker else ""}</span>
       if @step is not none and hints.points_blocked(session.current, slot) is some(blocked) {
