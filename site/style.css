@@ -11,12 +11,17 @@
   --background: #11142b;
   --popover: #1b2044;
   --card: #1b2044;
+  --secondary: #30366a;
+  --accent: #3a4180;
+  --muted: #262b55;
+  --muted-foreground: #b4b9da;
   --font-size: 16px;
   --font-heading: "Iowan Old Style", "Palatino Linotype", Palatino, "Liberation Serif", serif;
   --radius: 0.7rem;
 }
 
 h2, h3 { font-family: var(--font-heading) }
+dialog h2 { margin: 0; font-size: 1.6rem }
 
 .seat-first { --seat: #ffc857 }
 .seat-second { --seat: #55e0d2 }

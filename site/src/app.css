@@ -10,6 +10,8 @@
 header { display: flex; align-items: center; justify-content: space-between; gap: 0.5rem }
 h1 { display: flex; align-items: center; gap: 0.5em; margin: 0; font-size: 1.5rem; white-space: nowrap }
 h1 img { width: 1.5em; height: 1.5em }
+.tools { display: flex }
+.tools button { color: var(--faint) }
 
 /* The hoops are as large as the window's height allows. */
 main {
@@ -23,6 +25,8 @@ main {
 }
 
 @media (width < 960px) {
+  .tools span { display: none }
+  .tools button { padding-inline: 0.7rem }
   main { grid-template: "first second" "middle middle" / var(--hoop) var(--hoop) }
 }
 

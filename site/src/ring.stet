@@ -7,10 +7,10 @@ pub type Peg = Int where 0 <= it < 17
 pub type Die = Int where 1 <= it <= 6
 
 // With an odd number of pegs, three strands never meet at one spot, so every crossing can be seen.
-pub table Ring | pegs: Int | label: Str {
-  tight        | 9         | "Tight"
-  classic      | 13        | "Classic"
-  wide         | 17        | "Wide"
+pub table Ring | pegs: Int {
+  tight        | 9
+  classic      | 13
+  wide         | 17
 }
 
 pub Ring is Json

@@ -31,6 +31,13 @@ fn roll_dice() -> Roll {
   roll
 }
 
+pub fn start(ring: Ring, rival: Rival?) {
+  @saved.set(deal(ring, rival))
+  @fresh_moves.clear()
+  @persons_aim = none
+  let_dice_settle()
+}
+
 pub fn aim(slot: Slot?) { @persons_aim = slot }
 
 // Takes a die for a person, if it's theirs to take.
@@ -54,7 +61,7 @@ action show_move(place: Int, move: Move) {
   @fresh_moves.retain((other, _) => other != place)
 }
 
-// Without this pause, a double click on a roll's last pick would take a die from the next roll too.
+// Without this pause, a double click that brings new dice would take one of them too.
 action let_dice_settle() {
   restart if running
 

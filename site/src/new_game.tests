@@ -1,0 +1,40 @@
+import test_tabs { css, wait }
+import ./pages { open_game, points }
+
+with test_tabs
+
+test "a new game has the chosen rival and ring, and they're offered again next time" {
+  tab = open_game(10)
+  tab.click("New game")
+  tab.click("Arachne")
+  tab.click("17 pegs")
+  expect tab.is_visible("This ends the game that you're playing.")
+  tab.click("Roll the dice")
+  expect tab.texts(css(".player h2")) == ["You", "Arachne"]
+  expect tab.count(css(".seat-first .peg")) == 17
+  expect points(tab) == ["0", "0", "0", "0"]
+
+  tab.reload()
+  tab.click("New game")
+  expect tab.is_checked("Arachne") and tab.is_checked("17 pegs")
+  expect not tab.is_visible("This ends the game that you're playing.")
+}
+
+test "canceling leaves the game alone, and forgets what was chosen" {
+  tab = open_game(10)
+  tab.click("New game")
+  tab.click("9 pegs")
+  tab.click("Cancel")
+  expect points(tab) == ["0", "11", "0", "0"]
+  tab.click("New game")
+  expect tab.is_checked("13 pegs") and tab.is_checked("A friend")
+}
+
+test "a rival that was about to pick doesn't pick in the new game" {
+  tab = open_game(1, rival: :bobbin)
+  wait(1s)
+  tab.click("New game")
+  tab.click("Roll the dice")
+  wait(5s)
+  expect tab.texts(css(".picks")) == ["25 picks left", "25 picks left"]
+}
