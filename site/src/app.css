@@ -35,4 +35,5 @@ main {
   .page { padding: 0.4rem 0.75rem }
   h1 { font-size: 1.15rem }
   main { grid-template: "second" "first" "middle" / minmax(0, 1fr); align-content: start; gap: 0.3rem; padding-block: 0.2rem }
+  main.over { grid-template-areas: "middle" "first" "second"; gap: 1.5rem }
 }

@@ -2,6 +2,8 @@ import icons { Icon }
 import ./hoop_picture { Materials }
 import ./new_game { NewGame }
 import ./player { Player }
+import ./results { Results }
+import ./session
 import ./tray { Tray }
 
 type Popup = new_game
@@ -12,9 +14,13 @@ view Page() {
   <div class="page dark">
     <Materials/>
     <TopBar/>
-    <main>
+    <main class.over={session.current.is_over()}>
       <Player seat={:first}/>
-      <Tray/>
+      if session.current.is_over() {
+        <Results on.play_again={@popup = :new_game}/>
+      } else {
+        <Tray/>
+      }
       <Player seat={:second}/>
     </main>
     if @popup == :new_game { <NewGame on.close={@popup = none}/> }

@@ -29,6 +29,10 @@
 .strand { fill: none; stroke: currentColor; stroke-width: 2.6; stroke-dasharray: 1 2; animation: pull 0.4s ease-out }
 .twist { fill: none; stroke: #fffb; stroke-width: 1; stroke-dasharray: 2 3.5; animation: appear 0.2s 0.35s backwards }
 
+/* A thread that was never closed fades, to leave the stars. */
+.finished :is(.start, .tip, .twist) { display: none }
+.finished .strand { stroke-width: 0.7; opacity: 0.4; transition: stroke-width 1.5s, opacity 1.5s }
+
 @keyframes pull { from { stroke-dashoffset: 1 } }
 @keyframes appear { from { opacity: 0 } }
 @keyframes shine { from { fill-opacity: 0.9; stroke: white; stroke-width: 3 } }

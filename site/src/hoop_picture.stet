@@ -4,8 +4,20 @@ import ./game { Seat }
 import ./geometry { path_along, peg_point }
 import ./hoop { Hoop }
 
-pub view HoopPicture(hoop: Hoop, seat: Seat, label: Str, children: view()) {
-  <svg class="hoop" viewBox="-132 -132 264 264" role="img" aria-label={label}>
+pub view HoopPicture(
+  hoop: Hoop,
+  seat: Seat,
+  label: Str,
+  is_finished: Bool = false,
+  children: view(),
+) {
+  <svg
+    class="hoop"
+    class.finished={is_finished}
+    viewBox="-132 -132 264 264"
+    role="img"
+    aria-label={label}
+  >
     <Frame/>
     for i, star in hoop.stars key i {
       <path class="star" d={path_along(hoop.ring, star.strands)} style.color={dye(seat, star)}/>

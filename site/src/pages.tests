@@ -30,3 +30,18 @@ pub fn take_dice(tab: BrowserTab, slots: [Int]) {
 
 // Each player's points at risk, and then their banked points.
 pub fn points(tab: BrowserTab) -> List<Text> { tab.texts(css(".player dd")) }
+
+// The game goes on from the opening with 6s and 5s, which snap every thread at its second strand.
+// In the last roll, the second player closes a triangle on the very last pick.
+pub const whole_game: List<Roll> = [
+  [4, 4, 4, 4, 4, 1],
+  [6, 4, 5, 5, 6, 2],
+  [6, 5, 5, 6, 6, 1],
+  [5, 5, 6, 6, 5, 1],
+  [5, 6, 6, 5, 5, 1],
+  [6, 6, 5, 5, 6, 1],
+  [6, 5, 5, 6, 6, 1],
+  [5, 5, 6, 6, 5, 1],
+  [5, 6, 6, 5, 5, 1],
+  [3, 1, 3, 1, 4, 1],
+]

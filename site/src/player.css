@@ -34,6 +34,9 @@ dd { margin: 0; font: 700 2.3rem/1.1 var(--font-heading); font-variant-numeric: 
 .ladder .rung { flex: 0 1 2.5rem; border-radius: 0.5rem; background: #ffffff0d; text-align: center }
 .ladder .lit { background: var(--seat); color: var(--night) }
 
+footer { display: flex; flex-wrap: wrap; align-items: center; justify-content: center; gap: 0.5rem 1rem }
+.breakdown { margin: 0 }
+
 @keyframes pop { 30% { scale: 1.35 } }
 
 @media (width < 620px) {
@@ -44,4 +47,5 @@ dd { margin: 0; font: 700 2.3rem/1.1 var(--font-heading); font-variant-numeric: 
   dd { font-size: 1.7rem }
   .board { justify-self: center; width: min(100%, max(12rem, 50svh - 9.25rem)) }
   .ladder { display: none }
+  footer { grid-column: 1 / -1; justify-content: space-between; margin-top: 0.5rem; font-size: 0.9rem }
 }

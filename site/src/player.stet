@@ -5,11 +5,13 @@ import ./game { Seat }
 import ./hoop_picture { HoopPicture }
 import ./session
 import ./thread { star_bonus }
+import ./words
 
 pub view Player(seat: Seat) {
   live hoop = session.current.hoop(seat)
   live name = session.setup.name(seat)
   live has_turn = session.current.turn() == seat
+  live is_over = session.current.is_over()
   live description = "A hoop with {@hoop.stars.size.with_noun("star", "stars")}"
     + " and {@hoop.thread.strands.size.with_noun("open strand", "open strands")}"
 
@@ -22,15 +24,17 @@ pub view Player(seat: Seat) {
         </p>
       </hgroup>
       <dl>
-        <div class="at-risk" class.nothing={@hoop.at_risk() == 0}>
-          <dt>"At risk"</dt>
+        <div class="at-risk" class.nothing={@is_over or @hoop.at_risk() == 0}>
+          <dt>
+            if @is_over { "Left open" } else { "At risk" }
+          </dt>
           <dd key={@hoop.at_risk()}>"{@hoop.at_risk()}"</dd>
         </div>
         <div class="banked"><dt>"Banked"</dt><dd key={@hoop.score()}>"{@hoop.score()}"</dd></div>
       </dl>
     </header>
     <div class="board">
-      <HoopPicture hoop={@hoop} seat={seat} label={@description}>
+      <HoopPicture hoop={@hoop} seat={seat} label={@description} is_finished={@is_over}>
         <Landings seat={seat}/>
         if @has_turn and session.aimed_step is some(step) { <Aim ring={@hoop.ring} step={step}/> }
         for place, move in session.fresh_moves {
@@ -38,7 +42,11 @@ pub view Player(seat: Seat) {
         }
       </HoopPicture>
     </div>
-    <BonusLadder strands_if_closed={@hoop.thread.strands.size + 1}/>
+    if @is_over {
+      <footer><p class="breakdown">{words.breakdown(@hoop)}</p></footer>
+    } else {
+      <BonusLadder strands_if_closed={@hoop.thread.strands.size + 1}/>
+    }
   </section>
 }
 

@@ -1,6 +1,6 @@
 // The page's sentences about dice and moves.
-import ./game { Seat }
-import ./hoop { Step }
+import ./game { Game, Seat }
+import ./hoop { Hoop, Step }
 import ./record { Record }
 
 pub fn prompt(record: Record, seat: Seat) -> Text {
@@ -41,6 +41,20 @@ pub fn report(name: Str, step: Step) -> Text {
     :snaps(0) => "{took} and snapped the thread."
     :snaps(lost) => "{took}, snapped the thread and lost {points(lost)}."
   }
+}
+
+pub fn verdict(record: Record, game: Game) -> Text {
+  winner = game.leader() else return "It's a tie"
+  margin = game.hoop(winner).score() - game.hoop(winner.other()).score()
+  if record.rival is not none and winner == :first { return "You win by {margin}!" }
+  "{record.name(winner)} wins by {margin}"
+}
+
+// Where a final score came from.
+pub fn breakdown(hoop: Hoop) -> Text {
+  if hoop.stars.is_empty() { return "No thread was closed" }
+  crossings = hoop.banked_crossings().with_noun("crossing", "crossings")
+  "{crossings} + {hoop.banked_bonuses()} for {hoop.stars.size.with_noun("star", "stars")}"
 }
 
 pub fn points(count: Int) -> Text { count.with_noun("point", "points") }
