@@ -3,6 +3,8 @@ import ./aiming { Aim, Landings }
 import ./flourish { Flourish }
 import ./game { Seat }
 import ./hoop_picture { HoopPicture }
+import ./keepsake { Keepsake }
+import ./save_button { SaveButton }
 import ./session
 import ./thread { star_bonus }
 import ./words
@@ -43,7 +45,10 @@ pub view Player(seat: Seat) {
       </HoopPicture>
     </div>
     if @is_over {
-      <footer><p class="breakdown">{words.breakdown(@hoop)}</p></footer>
+      <footer>
+        <p class="breakdown">{words.breakdown(@hoop)}</p>
+        <SaveButton star={Keepsake(session.setup, seat)}/>
+      </footer>
     } else {
       <BonusLadder strands_if_closed={@hoop.thread.strands.size + 1}/>
     }

@@ -1,0 +1,41 @@
+// What a player keeps of a game. Their dice are enough to wind their hoop again.
+import ./game { Seat }
+import ./hoop { Hoop }
+import ./record { Record }
+import ./ring { Die, Ring }
+
+const beginnings: List<Text> = ["Al", "Vel", "Mir", "Cas", "Zan", "Or"]
+const middles: List<Text> = ["an", "er", "ith", "op", "ar", "ul"]
+const endings: List<Text> = ["a", "is", "ion", "ix", "us", "ea"]
+
+pub data Keepsake { seat: Seat, winder: Text, opponent: Text, ring: Ring, dice: List<Die> }
+
+pub fn Keepsake.new(record: Record, seat: Seat) -> Keepsake {
+  Keepsake {
+    seat,
+    winder: record.name(seat),
+    opponent: record.name(seat.other()),
+    ring: record.ring,
+    dice: record.replay().moves.filter(move => move.seat == seat).map(move => move.step.die),
+  }
+}
+
+pub fn Keepsake.hoop(self) -> Hoop {
+  var hoop = Hoop(@ring)
+  for die in @dice { _ = hoop.wind(die) }
+  hoop
+}
+
+// A star is named by its first three dice, which choose a syllable each.
+pub fn Keepsake.name(self) -> Text {
+  var name = ""
+  for i, syllables in [beginnings, middles, endings] {
+    if @dice.get(i) is some(die) { name.add(syllables[die - 1]) }
+  }
+
+  name
+}
+
+pub fn Keepsake.credit(self) -> Text {
+  "Wound by {@winder} against {@opponent}".replace("You", "you")
+}

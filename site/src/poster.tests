@@ -1,0 +1,33 @@
+import test_tabs { css }
+import ./pages { open_game, whole_game }
+import ./ring { Die }
+
+// The shapes in one of the picture's groups.
+fn shapes_in(picture: Str, id: Str) -> List<Text> {
+  line =
+    picture.lines().first_where(it => it.contains("<g id=\"{id}\"")) else panic("no such group")
+  line.split('<').list().filter(tag => tag.ends_with("/>")).map(tag => Text(tag))
+}
+
+test "each player saves their own star, with their own score" with test_tabs {
+  tab = open_game(50, rolls: whole_game, rival: :tassel)
+  tab.click(css(".seat-first .save"))
+  tab.click(css(".seat-second .save"))
+  files = tab.downloads()
+  expect files.map(file => file.name) == ["peg-star-casopix-11.svg", "peg-star-casopea-1.svg"]
+
+  (yours, theirs) = (files[0].text(), files[1].text())
+  expect yours.contains(">11 points · 5 crossings + 6 for 1 star<")
+  expect yours.contains(">Wound by you against Tassel ·")
+  expect ["stars", "crossings", "pegs"].map(id => shapes_in(yours, id).size) == [1, 5, 13]
+  expect shapes_in(yours, "stars")[0]
+    .contains("M0.0,-100.0 L66.3,74.9 L-99.3,-12.1 L82.3,-56.8 L-23.9,97.1 L0.0,-100.0")
+  expect theirs.contains(">1 point · 0 crossings + 1 for 1 star<")
+}
+
+test "a player who closed nothing still has their threads to keep" {
+  dice: List<Die> = [4, 4, 6, 5, 1, 2]
+  picture = svg(Keepsake { seat: :first, winder: "Sun", opponent: "Moon", ring: :classic, dice })
+  expect ["loose", "stars", "crossings"].map(id => shapes_in(picture, id).size) == [2, 0, 0]
+  expect picture.contains(">0 points · No thread was closed<")
+}
