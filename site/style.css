@@ -3,7 +3,7 @@
 @palette { color: #ffc857; gray: cool }
 
 /* The game is always played at night, so that the threads glow. */
-:root, .dark {
+.dark {
   --night: #11142b;
   --faint: #a6abcf;
   --gold: #ffd470;

@@ -23,6 +23,7 @@ pub view Landings(seat: Seat) {
       }
       <g
         class="landing"
+        role="presentation"
         class.passed-over={
           @is_choosing and session.aimed_step is some(aimed) and aimed != option.step
         }

@@ -11,7 +11,7 @@ type Popup = new_game
 var popup: Popup? = none
 
 view Page() {
-  <div class="page dark">
+  <div class="page">
     <Materials/>
     <TopBar/>
     <main class.over={session.current.is_over()}>

@@ -39,7 +39,7 @@ pub view Player(seat: Seat) {
       <HoopPicture hoop={@hoop} seat={seat} label={@description} is_finished={@is_over}>
         <Landings seat={seat}/>
         if @has_turn and session.aimed_step is some(step) { <Aim ring={@hoop.ring} step={step}/> }
-        for place, move in session.fresh_moves {
+        for _, move in session.fresh_moves {
           if move.seat == seat { <Flourish hoop={@hoop} move={move}/> }
         }
       </HoopPicture>
