@@ -6,7 +6,7 @@ with test_tabs
 test "a first visit has two bare hoops and six dice" {
   tab = open_tab("/")
   expect tab.count(css(".player .peg")) == 26
-  expect tab.count(css(".die")) == 6
+  expect tab.count(css(".die")) == 6 and tab.count(css(".dream")) == 2
   expect points(tab) == ["0", "0", "0", "0"]
   expect tab.texts(css(".picks")) == ["25 picks left", "25 picks left"]
 }
@@ -32,6 +32,7 @@ test "points are at risk until a snap loses them or a star banks them" {
 
 test "a hoop draws its star, its open strand, its start and its tip" {
   tab = open_game(11)
+  expect tab.count(css(".bead")) == 5 and tab.count(css(".dream")) == 0
   expect tab.attribute(css(".seat-first .star"), "d")
     == "M0.0,-100.0 L66.3,74.9 L-99.3,-12.1 L82.3,-56.8 L-23.9,97.1 L0.0,-100.0"
   expect tab.attribute(css(".seat-first .strand"), "d") == "M46.5,-88.5 L-66.3,74.9"

@@ -20,6 +20,18 @@ pub fn crossing_point(ring: Ring, one: Strand, other: Strand) -> Point {
   rounded(a.x + along * (b.x - a.x), a.y + along * (b.y - a.y))
 }
 
+// Everywhere that two of these strands cross.
+pub fn crossing_points(ring: Ring, strands: [Strand]) -> List<Point> {
+  var points = List<Point>()
+  for i, strand in strands {
+    for earlier in strands[..i] {
+      if strand.crosses(earlier) { points.push(crossing_point(ring, strand, earlier)) }
+    }
+  }
+
+  points
+}
+
 // An SVG path along strands that are joined end to end.
 pub fn path_along(ring: Ring, strands: [Strand]) -> Text {
   first = strands.first() else return ""

@@ -42,6 +42,7 @@ spec fn strands_of(stars: [Thread]) -> [Strand] { stars.flat_map(star => star.st
 
 pub fn Hoop.new(ring: Ring) -> Hoop { Hoop { ring, thread: Thread(0) } }
 
+pub fn Hoop.banked_strands(self) -> [Strand] { @strands[..@strands.size - @thread.strands.size] }
 pub fn Hoop.banked_crossings(self) -> Int { @stars.sum(star => star.crossings) }
 pub fn Hoop.banked_bonuses(self) -> Int { @stars.sum(star => star.bonus()) }
 pub fn Hoop.score(self) -> Int { @banked_crossings() + @banked_bonuses() }
@@ -92,7 +93,7 @@ pub fn Hoop.wind(edit self, die: Die) -> Step {
   step = @preview(die)
   fresh = Thread(@ring.after(@thread.start, 1))
   if step.outcome is :snaps(_) {
-    @strands.truncate(@strands.size - @thread.strands.size)
+    @strands.truncate(@banked_strands().size)
     @snapped.push(replace(edit @thread, fresh))
   } else {
     @strands.push(step.strand)
@@ -101,4 +102,11 @@ pub fn Hoop.wind(edit self, die: Die) -> Step {
   }
 
   step
+}
+
+// A new hoop with these dice wound on it.
+pub fn wound(dice: [Die], ring: Ring = :classic) -> Hoop {
+  var hoop = Hoop(ring)
+  for die in dice { _ = hoop.wind(die) }
+  hoop
 }

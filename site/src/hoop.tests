@@ -1,4 +1,5 @@
-import ./helpers { pentagram, wound }
+// On the classic ring, these wind 0, 5, 10, 2, 7, 0: a five-pointed star with five crossings.
+const pentagram: List<Die> = [4, 4, 4, 4, 5]
 
 test "crossings are at risk until the thread closes" {
   var hoop = wound([4, 4, 4, 4])

@@ -18,12 +18,24 @@
 
 .star {
   fill: currentColor;
-  fill-opacity: 0.16;
+  fill-opacity: 0.06;
   fill-rule: evenodd;
   stroke: currentColor;
-  stroke-width: 1.2;
-  filter: drop-shadow(0 0 3px currentColor);
+  stroke-width: 1;
+  filter: drop-shadow(0 0 2px currentColor);
   animation: shine 1.8s ease-out;
+}
+
+.bead { fill: white; animation: appear 1s 0.5s backwards }
+
+.dream {
+  fill: var(--seat);
+  fill-opacity: 0.25;
+  fill-rule: evenodd;
+  stroke: var(--seat);
+  stroke-dasharray: 1 2;
+  opacity: 0.3;
+  animation: trace 4s ease-in-out;
 }
 
 .strand { fill: none; stroke: currentColor; stroke-width: 2.6; stroke-dasharray: 1 2; animation: pull 0.4s ease-out }
@@ -36,3 +48,8 @@
 @keyframes pull { from { stroke-dashoffset: 1 } }
 @keyframes appear { from { opacity: 0 } }
 @keyframes shine { from { fill-opacity: 0.9; stroke: white; stroke-width: 3 } }
+
+@keyframes trace {
+  0% { stroke-dashoffset: 1; fill-opacity: 0; opacity: 1 }
+  70% { stroke-dashoffset: 0; fill-opacity: 0; opacity: 1 }
+}

@@ -1,8 +1,9 @@
 // The drawing of a hoop: wood, felt, pegs and thread.
 import ./dyes { dye }
 import ./game { Seat }
-import ./geometry { path_along, peg_point }
-import ./hoop { Hoop }
+import ./geometry { crossing_points, path_along, peg_point }
+import ./hoop { Hoop, wound }
+import ./ring { Die, Ring, Strand }
 
 pub view HoopPicture(
   hoop: Hoop,
@@ -22,6 +23,9 @@ pub view HoopPicture(
     for i, star in hoop.stars key i {
       <path class="star" d={path_along(hoop.ring, star.strands)} style.color={dye(seat, star)}/>
     }
+    for i, point in crossing_points(hoop.ring, hoop.banked_strands()) key i {
+      <circle class="bead" cx={point.x} cy={point.y} r="1.1"/>
+    }
     <g style.color={dye(seat, hoop.thread)}>
       for i, strand in hoop.thread.strands key i {
         <path class="strand" d={path_along(hoop.ring, [strand])} pathLength="1"/>
@@ -31,6 +35,17 @@ pub view HoopPicture(
     </g>
     children()
   </svg>
+}
+
+// Before the first pick, a perfect star traces itself on each bare hoop, to show what's wanted.
+pub view DreamStar(ring: Ring) {
+  <path class="dream" d={path_along(ring, perfect_star(ring))} pathLength="1"/>
+}
+
+// On every ring, a run of 4s visits each peg once before it closes.
+fn perfect_star(ring: Ring) -> List<Strand> {
+  fours: List<Die> = List.filled(ring.pegs, 4)
+  wound(fours, ring: ring).strands
 }
 
 view Frame() {

@@ -1,6 +1,6 @@
 // What a player keeps of a game. Their dice are enough to wind their hoop again.
 import ./game { Seat }
-import ./hoop { Hoop }
+import ./hoop { Hoop, wound }
 import ./record { Record }
 import ./ring { Die, Ring }
 
@@ -20,11 +20,7 @@ pub fn Keepsake.new(record: Record, seat: Seat) -> Keepsake {
   }
 }
 
-pub fn Keepsake.hoop(self) -> Hoop {
-  var hoop = Hoop(@ring)
-  for die in @dice { _ = hoop.wind(die) }
-  hoop
-}
+pub fn Keepsake.hoop(self) -> Hoop { wound(@dice, ring: @ring) }
 
 // A star is named by its first three dice, which choose a syllable each.
 pub fn Keepsake.name(self) -> Text {

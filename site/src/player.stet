@@ -2,7 +2,7 @@
 import ./aiming { Aim, Landings }
 import ./flourish { Flourish }
 import ./game { Seat }
-import ./hoop_picture { HoopPicture }
+import ./hoop_picture { DreamStar, HoopPicture }
 import ./keepsake { Keepsake }
 import ./save_button { SaveButton }
 import ./session
@@ -37,6 +37,7 @@ pub view Player(seat: Seat) {
     </header>
     <div class="board">
       <HoopPicture hoop={@hoop} seat={seat} label={@description} is_finished={@is_over}>
+        if session.current.moves.is_empty() { <DreamStar ring={@hoop.ring}/> }
         <Landings seat={seat}/>
         if @has_turn and session.aimed_step is some(step) { <Aim ring={@hoop.ring} step={step}/> }
         for _, move in session.fresh_moves {

@@ -3,7 +3,7 @@
 import markup
 import ./dyes { dye }
 import ./game { Seat }
-import ./geometry { Point, crossing_point, path_along, peg_point }
+import ./geometry { Point, crossing_points, path_along, peg_point }
 import ./hoop { Hoop }
 import ./keepsake { Keepsake }
 import ./ring { Ring }
@@ -26,7 +26,7 @@ pub fn svg(star: Keepsake) -> Text {
       <g fill="none" stroke="#b9854f"><circle r="112" stroke-width="1.6"/><circle r="116" stroke-width="0.4"/></g>
       <g id="loose" fill="none" stroke-width="0.5" opacity="{if hoop.stars.is_empty() { 80 } else { 20 }}%">{paths(hoop.ring, star.seat, hoop.snapped + [hoop.thread])}</g>
       <g fill="none" stroke-width="2" filter="url(#glow)">{paths(hoop.ring, star.seat, hoop.stars)}</g>
-      <g id="stars" fill-opacity="0.22" fill-rule="evenodd" stroke-linejoin="round">{paths(hoop.ring, star.seat, hoop.stars, is_filled: true)}</g>
+      <g id="stars" fill-opacity="0.1" fill-rule="evenodd" stroke-linejoin="round">{paths(hoop.ring, star.seat, hoop.stars, is_filled: true)}</g>
       <g id="crossings" fill="#fff">{banked_crossings(hoop)}</g>
       <g id="pegs" fill="#efd9a0">{pegs(hoop.ring)}</g>
       <g font-family="Palatino, Georgia, serif" text-anchor="middle" fill="#b4b9da">
@@ -52,15 +52,7 @@ fn paths(ring: Ring, seat: Seat, threads: [Thread], is_filled: Bool = false) -> 
 }
 
 fn banked_crossings(hoop: Hoop) -> List<Html> {
-  strands = hoop.stars.flat_map(star => star.strands)
-  var dots = List<Html>()
-  for i, strand in strands {
-    for other in strands[..i].filter(earlier => strand.crosses(earlier)) {
-      dots.push(dot(crossing_point(hoop.ring, strand, other), 1.1))
-    }
-  }
-
-  dots
+  crossing_points(hoop.ring, hoop.banked_strands()).map(point => dot(point, 1.0))
 }
 
 fn pegs(ring: Ring) -> List<Html> {

@@ -6,7 +6,7 @@ import json { Json }
 pub type Peg = Int where 0 <= it < 17
 pub type Die = Int where 1 <= it <= 6
 
-// With an odd number of pegs, three strands never meet at one spot, so every crossing can be seen.
+// With an odd number of pegs, three strands never meet at one spot, so each crossing has its own.
 pub table Ring | pegs: Int {
   tight        | 9
   classic      | 13
