@@ -21,7 +21,8 @@
 }
 
 h2, h3 { font-family: var(--font-heading) }
-dialog h2 { margin: 0; font-size: 1.6rem }
+dialog h2 { outline: none; font-size: 1.6rem }
+dialog.roomy { width: min(54rem, 100vw - 1.5rem); max-width: none }
 
 .seat-first { --seat: #ffc857 }
 .seat-second { --seat: #55e0d2 }

@@ -12,3 +12,6 @@
 
 .skipped circle { fill: #303868; stroke: var(--faint); stroke-width: 0.6 }
 .skipped text { fill: white; font-size: 8.5px; font-weight: 700; text-anchor: middle }
+
+/* A small hoop sets --mark-scale, to keep these readable. */
+.skipped > *, .crossing { scale: var(--mark-scale, 1); transform-box: fill-box; transform-origin: center }

@@ -1,17 +1,48 @@
 import icons { Icon }
+import widgets/shortcuts
+import ./hints
 import ./hoop_picture { Materials }
+import ./how_to_play { HowToPlay }
 import ./new_game { NewGame }
 import ./player { Player }
 import ./results { Results }
 import ./session
 import ./tray { Tray }
 
-type Popup = new_game
+type Popup = new_game | rules
+type Shortcut = take_die(Int) | open(Popup)
 
 var popup: Popup? = none
+var listener = shortcuts.Listener()
+
+fn commands() -> List<shortcuts.Command<Shortcut>> {
+  var all: List<shortcuts.Command<Shortcut>> = [
+    shortcuts.Command { id: Shortcut.open(:new_game), label: "New game", keys: "n" },
+    shortcuts.Command { id: Shortcut.open(:rules), label: "How to play", keys: "?" },
+  ]
+  for number in 1..=6 {
+    all.push(shortcuts.Command {
+      id: Shortcut.take_die(number),
+      label: "Skip {number}",
+      keys: "{number}",
+    })
+  }
+
+  all
+}
+
+fn press(event: KeyEvent) {
+  // A key that's held down would go on taking dice that the player hasn't seen.
+  if event.repeat { return }
+  shortcut = @listener.press(event, commands()) else return
+  match shortcut {
+    :take_die(number) => session.pick(hints.free_slot_showing(session.current, number) else return)
+    :open(wanted) => @popup = wanted
+  }
+}
 
 view Page() {
-  <div class="page">
+  <div class="page" on.keydown={press(event)}>
     <Materials/>
     <TopBar/>
     <main class.over={session.current.is_over()}>
@@ -23,7 +54,12 @@ view Page() {
       }
       <Player seat={:second}/>
     </main>
-    if @popup == :new_game { <NewGame on.close={@popup = none}/> }
+    if @popup is some(popup) {
+      match popup {
+        :new_game => <NewGame on.close={@popup = none}/>
+        :rules => <HowToPlay on.close={@popup = none}/>
+      }
+    }
   </div>
 }
 
@@ -31,6 +67,7 @@ view TopBar() {
   <header>
     <h1><img src="/star.svg" alt=""/>"Peg Star Dice"</h1>
     <div class="tools">
+      <Tool label="How to play" on.click={@popup = :rules}><Icon name={icons.book_open}/></Tool>
       <Tool label="New game" on.click={@popup = :new_game}><Icon name={icons.dices}/></Tool>
     </div>
   </header>

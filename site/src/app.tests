@@ -1,4 +1,4 @@
-import test_tabs { css, open_blank_tab, open_tab }
+import test_tabs { css, open_blank_tab, open_tab, wait }
 import ./pages { open_game, points, take_dice }
 
 with test_tabs
@@ -66,4 +66,26 @@ test "a damaged save gives way to a new game" {
   tab.visit("/")
   tab.click(css("#die-0"))
   expect tab.count(css(".seat-first .strand")) == 1
+}
+
+test "a number key takes that die, once, if it's on the table" {
+  tab = open_game(0)
+  tab.press("3")
+  expect tab.count(css(".taken")) == 0
+  tab.key_down("4")
+  wait(1s)
+  tab.key_repeat("4")
+  tab.key_up("4")
+  tab.press("1")
+  expect tab.texts(css(".moves p")) == ["Sun took a 4.", "Moon took a 1."]
+}
+
+test "keys don't play the game behind a dialog" {
+  tab = open_game(0)
+  tab.press(each("n", "?"))
+  tab.press("4")
+  expect tab.count(css(".taken")) == 0
+  tab.press("escape")
+  tab.press("4")
+  expect tab.count(css(".taken")) == 1
 }

@@ -36,7 +36,11 @@
   stroke-dasharray: 1 2;
   opacity: 0.3;
   animation: trace 4s ease-in-out;
+  transition: opacity 0.3s;
 }
+
+/* It makes way for a preview, which would otherwise seem to cross it. */
+.hoop:has(:global(.aim)) .dream { opacity: 0 !important }
 
 .strand { fill: none; stroke: currentColor; stroke-width: 2.6; stroke-dasharray: 1 2; animation: pull 0.4s ease-out }
 .twist { fill: none; stroke: #fffb; stroke-width: 1; stroke-dasharray: 2 3.5; animation: appear 0.2s 0.35s backwards }

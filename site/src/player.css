@@ -45,7 +45,7 @@ footer { display: flex; flex-wrap: wrap; align-items: center; justify-content: c
   h2 { font-size: 1.4rem }
   dl { flex-direction: row-reverse; gap: 0.75rem }
   dd { font-size: 1.7rem }
-  .board { justify-self: center; width: min(100%, max(12rem, 50svh - 9.25rem)) }
+  .board { --mark-scale: 1.4; justify-self: center; width: min(100%, max(12rem, 50svh - 9.25rem)) }
   .ladder { display: none }
   footer { grid-column: 1 / -1; justify-content: space-between; margin-top: 0.5rem; font-size: 0.9rem }
 }

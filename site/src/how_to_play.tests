@@ -1,0 +1,13 @@
+import test_tabs { css, open_tab }
+
+test "each rule's picture shows what its words say" with test_tabs {
+  tab = open_tab("/")
+  tab.click("How to play")
+  expect tab.texts(css("dialog h3")) == ["Skip", "Cross", "Close", "Snap"]
+  expect tab.count(css("dialog li:nth-child(1) .skipped")) == 3
+  expect tab.count(css("dialog li:nth-child(2) .crossing")) == 2
+  expect tab.count(css("dialog li:nth-child(3) .aim.closes")) == 1
+  expect tab.count(css("dialog li:nth-child(4) .aim.snaps")) == 1
+  tab.click("Got it")
+  expect tab.count(css("dialog")) == 0
+}
