@@ -1,5 +1,6 @@
 import icons { Icon }
 import widgets/shortcuts
+import ./gallery { Gallery }
 import ./hints
 import ./hoop_picture { Materials }
 import ./how_to_play { HowToPlay }
@@ -9,7 +10,7 @@ import ./results { Results }
 import ./session
 import ./tray { Tray }
 
-type Popup = new_game | rules
+type Popup = new_game | rules | gallery
 type Shortcut = take_die(Int) | open(Popup)
 
 var popup: Popup? = none
@@ -57,6 +58,7 @@ view Page() {
     if @popup is some(popup) {
       match popup {
         :new_game => <NewGame on.close={@popup = none}/>
+        :gallery => <Gallery on.close={@popup = none}/>
         :rules => <HowToPlay on.close={@popup = none}/>
       }
     }
@@ -68,6 +70,7 @@ view TopBar() {
     <h1><img src="/star.svg" alt=""/>"Peg Star Dice"</h1>
     <div class="tools">
       <Tool label="How to play" on.click={@popup = :rules}><Icon name={icons.book_open}/></Tool>
+      <Tool label="Best stars" on.click={@popup = :gallery}><Icon name={icons.sparkles}/></Tool>
       <Tool label="New game" on.click={@popup = :new_game}><Icon name={icons.dices}/></Tool>
     </div>
   </header>

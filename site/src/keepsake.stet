@@ -1,8 +1,11 @@
 // What a player keeps of a game. Their dice are enough to wind their hoop again.
+import json { Json }
 import ./game { Seat }
 import ./hoop { Hoop, wound }
 import ./record { Record }
 import ./ring { Die, Ring }
+
+pub const shelf_size = 8
 
 const beginnings: List<Text> = ["Al", "Vel", "Mir", "Cas", "Zan", "Or"]
 const middles: List<Text> = ["an", "er", "ith", "op", "ar", "ul"]
@@ -34,4 +37,18 @@ pub fn Keepsake.name(self) -> Text {
 
 pub fn Keepsake.credit(self) -> Text {
   "Wound by {@winder} against {@opponent}".replace("You", "you")
+}
+
+// The highest score is first. Of two that tie, the older stays ahead.
+pub type Shelf { pub readonly stars: List<Keepsake> = [] }
+pub Shelf is Json
+
+pub fn Shelf.new() -> Shelf { Shelf {} }
+
+// Two tabs can finish the same game, so a star that's already here isn't added again.
+pub fn Shelf.offer(edit self, star: Keepsake) {
+  if @stars.has(star) { return }
+  @stars.push(star)
+  @stars.sort_by(it => -it.hoop().score())
+  if @stars.size > shelf_size { @stars.truncate(shelf_size) }
 }

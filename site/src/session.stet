@@ -1,6 +1,8 @@
 // The game that's being played. It's kept in the browser, so it outlasts a reload.
 import storage
+import ./best_stars
 import ./game { Move, Roll, Slot, dice_per_roll, rolls_per_game }
+import ./keepsake { Keepsake }
 import ./record { Record }
 import ./ring { Ring }
 import ./rival { Rival }
@@ -51,6 +53,12 @@ fn play(slot: Slot) {
   if @persons_aim == slot { @persons_aim = none }
   if @current.roll_index() != roll_index { let_dice_settle() }
   if @current.moves.last() is some(move) { show_move(@current.moves.size, move) }
+  if @current.is_over() { keep_stars() }
+}
+
+fn keep_stars() {
+  best_stars.offer(Keepsake(@setup, :first))
+  if @setup.rival is none { best_stars.offer(Keepsake(@setup, :second)) }
 }
 
 action show_move(place: Int, move: Move) {
