@@ -8,6 +8,7 @@ import ./new_game { NewGame }
 import ./player { Player }
 import ./results { Results }
 import ./session
+import ./sound
 import ./tray { Tray }
 
 type Popup = new_game | rules | gallery
@@ -72,6 +73,9 @@ view TopBar() {
       <Tool label="How to play" on.click={@popup = :rules}><Icon name={icons.book_open}/></Tool>
       <Tool label="Best stars" on.click={@popup = :gallery}><Icon name={icons.sparkles}/></Tool>
       <Tool label="New game" on.click={@popup = :new_game}><Icon name={icons.dices}/></Tool>
+      <Tool label={if sound.is_on { "Mute" } else { "Unmute" }} on.click={sound.toggle()}>
+        if sound.is_on { <Icon name={icons.volume_2}/> } else { <Icon name={icons.volume_x}/> }
+      </Tool>
     </div>
   </header>
 }

@@ -89,3 +89,11 @@ test "keys don't play the game behind a dialog" {
   tab.press("4")
   expect tab.count(css(".taken")) == 1
 }
+
+test "muting outlasts a reload" {
+  tab = open_tab("/")
+  tab.click("Mute")
+  tab.reload()
+  tab.click("Unmute")
+  expect tab.is_visible("Mute")
+}

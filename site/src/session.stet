@@ -6,6 +6,7 @@ import ./keepsake { Keepsake }
 import ./record { Record }
 import ./ring { Ring }
 import ./rival { Rival }
+import ./sound
 
 var first_deal = deal(:classic, :bobbin)
 live saved = storage.slot("game", @first_deal)
@@ -44,7 +45,9 @@ pub fn aim(slot: Slot?) { @persons_aim = slot }
 
 // Takes a die for a person, if it's theirs to take.
 pub fn pick(slot: Slot) {
-  if not @is_rivals_turn and not let_dice_settle.running and @current.can_pick(slot) { play(slot) }
+  if @is_rivals_turn or let_dice_settle.running or not @current.can_pick(slot) { return }
+  sound.wake()
+  play(slot)
 }
 
 fn play(slot: Slot) {
@@ -64,6 +67,7 @@ fn keep_stars() {
 action show_move(place: Int, move: Move) {
   overlap if running
 
+  sound.play(move.step)
   @fresh_moves[place] = move
   await sleep(2s)
   @fresh_moves.retain((other, _) => other != place)
