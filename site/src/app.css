@@ -17,7 +17,7 @@ h1 img { width: 1.5em; height: 1.5em }
 main {
   --hoop: minmax(0, max(20rem, 100svh - 15rem));
   display: grid;
-  grid-template: "first middle second" / var(--hoop) 17.5rem var(--hoop);
+  grid-template: "first middle second" / var(--hoop) clamp(13rem, 25vw, 17.5rem) var(--hoop);
   place-content: center;
   align-items: center;
   gap: 1rem 1.75rem;
@@ -27,6 +27,15 @@ main {
 @media (width < 960px) {
   .tools span { display: none }
   .tools button { padding-inline: 0.7rem }
+  main { column-gap: 0.75rem }
+}
+
+@media (height < 520px) {
+  .page { padding-block: 0.3rem }
+  main { --hoop: minmax(0, max(12rem, 100svh - 7rem)); align-items: start; padding-block: 0 }
+}
+
+@media (width < 620px), (width < 1100px) and (orientation: portrait) {
   main { grid-template: "first second" "middle middle" / var(--hoop) var(--hoop) }
 }
 

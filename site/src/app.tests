@@ -97,3 +97,15 @@ test "muting outlasts a reload" {
   tab.click("Unmute")
   expect tab.is_visible("Mute")
 }
+
+test "both hoops and all the dice fit the screen, without overlapping" {
+  (width, height) = each((320, 568), (390, 700), (844, 390), (820, 1100), (1366, 650))
+  tab = open_game(12)
+  tab.resize(width, height)
+  expect not tab.overflows_horizontally(css("html"))
+  boxes = tab.bounding_boxes(css(".board, .dice, .tools, h1"))
+  for i, box in boxes {
+    expect box.x + box.width <= F64(width) and box.y + box.height <= F64(height)
+    expect not boxes[..i].any(other => box.overlaps(other))
+  }
+}

@@ -39,13 +39,20 @@ footer { display: flex; flex-wrap: wrap; align-items: center; justify-content: c
 
 @keyframes pop { 30% { scale: 1.35 } }
 
+@media (width < 760px), (height < 520px) {
+  .player { gap: 0.2rem }
+  header { padding: 0 }
+  h2 { font-size: 1.4rem }
+  dl { gap: 0.75rem }
+  dd { font-size: 1.7rem }
+  .board { --mark-scale: 1.4 }
+  .ladder { display: none }
+}
+
 @media (width < 620px) {
   .player { grid-template-columns: 6.5rem minmax(0, 1fr); align-items: center; gap: 0 }
-  header { flex-direction: column; align-items: start; gap: 0.75rem; padding: 0 }
-  h2 { font-size: 1.4rem }
-  dl { flex-direction: row-reverse; gap: 0.75rem }
-  dd { font-size: 1.7rem }
-  .board { --mark-scale: 1.4; justify-self: center; width: min(100%, max(12rem, 50svh - 9.25rem)) }
-  .ladder { display: none }
+  header { flex-direction: column; align-items: start; gap: 0.75rem }
+  dl { flex-direction: row-reverse }
+  .board { justify-self: center; width: min(100%, max(12rem, 50svh - 8.5rem)) }
   footer { grid-column: 1 / -1; justify-content: space-between; margin-top: 0.5rem; font-size: 0.9rem }
 }

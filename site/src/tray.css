@@ -51,7 +51,7 @@ h2 { margin: 0; color: var(--seat); font-size: 1.4rem }
   70% { opacity: 1; transform: translateY(0.2rem) rotate(12deg) }
 }
 
-@media (width < 960px) {
+@media (width < 620px), (width < 1100px) and (orientation: portrait) {
   .tray { gap: 0.5rem }
   header { display: flex; align-items: baseline; justify-content: space-between }
   .dice { grid-template-columns: repeat(6, minmax(0, 1fr)); gap: 0; padding: 0.7rem 0.3rem 0.4rem; border-radius: 1rem }
@@ -60,4 +60,10 @@ h2 { margin: 0; color: var(--seat); font-size: 1.4rem }
 @media (width < 620px) {
   h2 { font-size: 1.15rem }
   .under { font-size: 0.75rem }
+}
+
+@media (height < 520px) {
+  .tray { gap: 0.4rem }
+  .dice { row-gap: 0; padding-block: 0.8rem 0.3rem }
+  .cube { width: min(2.8rem, 84%) }
 }
