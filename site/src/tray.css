@@ -21,6 +21,7 @@ h2 { margin: 0; color: var(--seat); font-size: 1.4rem }
   align-content: start;
   gap: 0.6rem;
   padding: 0;
+  outline: none;
   background: none;
   opacity: 1;
   transition: opacity 0.3s;
@@ -36,6 +37,7 @@ h2 { margin: 0; color: var(--seat); font-size: 1.4rem }
 }
 
 .die[aria-disabled="true"] { cursor: default }
+.die:focus-visible .cube { outline: 2px solid white; outline-offset: 4px }
 .lifted .cube { translate: 0 -0.3rem }
 .closes .cube { filter: drop-shadow(0 0 0.6rem var(--gold)) }
 .theirs .die:not(.lifted, .taken) { opacity: 0.55 }
