@@ -80,6 +80,15 @@ test "a number key takes that die, once, if it's on the table" {
   expect tab.texts(css(".moves p")) == ["Sun took a 4.", "Moon took a 1."]
 }
 
+test "holding Enter on a die doesn't take the next roll's die too" {
+  tab = open_game(4)
+  tab.focus(css("#die-4"))
+  tab.key_down("enter")
+  wait(1s)
+  tab.key_repeat("enter")
+  expect tab.is_visible("Roll 2 of 10") and tab.count(css(".taken")) == 0
+}
+
 test "keys don't play the game behind a dialog" {
   tab = open_game(0)
   tab.press(each("n", "?"))

@@ -16,6 +16,9 @@ pub fn open_game(picks: Int, rolls: [Roll] = opening, rival: Rival? = none) -> B
   for i in 0..picks { record.picks.push(i % picks_per_roll) }
   tab = open_blank_tab()
   tab.store(:local, "game", json.encode(record))
+
+  // Sound would move the test from the simulated browser to Chromium, which is slower.
+  tab.store(:local, "sound", "false")
   tab.visit("/")
   tab
 }

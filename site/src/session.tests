@@ -1,5 +1,6 @@
 import test_tabs { css, open_tab, wait }
 import ./pages { open_game, points, take_dice }
+import ./rival { Rival }
 
 with test_tabs
 
@@ -60,4 +61,22 @@ test "the last roll comes with a warning" {
   expect not tab.is_visible(warning)
   take_dice(tab, [4])
   expect tab.is_visible(warning)
+}
+
+test "a whole game against the rival, with the sound on, takes 25 picks" {
+  set_time_limit(120s)
+  tab = open_tab("/")
+  for _ in 0..25 {
+    slot = [0, 1, 2, 3, 4].first_where(it => tab.count(css("#die-{it}.taken")) == 0)
+    take_dice(tab, [slot else panic("no die is free")])
+  }
+
+  expect tab.is_visible("Play again") and tab.count(css(".save")) == 2
+  expect tab.browser_messages() == []
+}
+
+test "random clicks, keys and reloads never break the page" {
+  set_time_limit(120s)
+  tab = open_game(each(0, 46), rival: each(none, some(Rival.arachne)))
+  tab.run_random_steps(60)
 }
