@@ -5,7 +5,7 @@ import ./rival { Rival }
 import ./session
 
 table describe_rival(rival: Rival) -> Str {
-  :bobbin  => "Gentle. Seldom gets in your way."
+  :bobbin  => "Gentle. Mostly minds its own thread."
   :tassel  => "Sharp. Takes the die that you need."
   :arachne => "Ruthless. Plans the whole roll."
 }

@@ -8,7 +8,7 @@ import ./ring { Die }
 // `foresight` is how many picks a rival looks at, counting its own. `wariness` is how much the
 // opponent's gain counts against its own, as a percentage.
 pub table Rival | label: Str | foresight: Int | wariness: Int {
-  bobbin        | "Bobbin"   | 2              | 25
+  bobbin        | "Bobbin"   | 2              | 10
   tassel        | "Tassel"   | 3              | 100
   arachne       | "Arachne"  | 5              | 100
 }
