@@ -90,6 +90,7 @@ pub fn Game.pick(edit self, slot: Slot) -> Bool {
   // The die does just what its preview said, and the other player's hoop isn't touched.
   claim if result and before.turn() is some(seat) and before.preview(slot) is some(step) {
     @moves == before.moves + [Move { seat, slot, step }]
+      and identical(@hoop(seat), before.hoop(seat).after(step.die))
       and identical(@hoop(seat.other()), before.hoop(seat.other()))
   }
 

@@ -104,6 +104,13 @@ pub fn Hoop.wind(edit self, die: Die) -> Step {
   step
 }
 
+// A copy of the hoop with one more die wound on it.
+pub fn Hoop.after(self, die: Die) -> Hoop {
+  var hoop = self
+  _ = hoop.wind(die)
+  hoop
+}
+
 // A new hoop with these dice wound on it.
 pub fn wound(dice: [Die], ring: Ring = :classic) -> Hoop {
   var hoop = Hoop(ring)

@@ -58,10 +58,9 @@ fn Position.best_margin(self, foresight: Int) -> Int {
 
 // The position as the opponent will see it.
 fn Position.after(self, die: Die) -> Position {
-  var wound = @mine, dice = @dice
-  _ = wound.wind(die)
+  var dice = @dice
   _ = dice.remove(dice.find(die) else panic("the die isn't on the table"))
-  Position { mine: @theirs, theirs: wound, dice, picks_left: @picks_left - 1 }
+  Position { mine: @theirs, theirs: @mine.after(die), dice, picks_left: @picks_left - 1 }
 }
 
 // A hoop's worth, in tenths of a point. An open thread is discounted by a rough chance of its
