@@ -18,6 +18,9 @@ test "pointing at a die draws its strand, its crossings and the pegs that it ski
   expect tab.texts(css(".skipped")) == ["1", "2", "3", "4", "5"]
   expect tab.attribute(css(".skipped", text: "1"), "transform") == "translate(82.3 -56.8)"
   expect tab.is_visible("Skip 5 pegs and cross 3 strands.")
+  tab.hover("Skip 1")
+  mark = css(".aim > circle:nth-child(2)")
+  expect tab.attribute(mark, "cx") == "70.4" and tab.attribute(mark, "cy") == "-53.9"
   tab.hover(css("h1"))
   expect tab.count(css(".aimed")) == 0
 }

@@ -1,5 +1,7 @@
+import json
 import test_tabs { css, open_blank_tab, open_tab, wait }
 import ./pages { open_game, points, take_dice }
+import ./record { Record }
 
 with test_tabs
 
@@ -28,6 +30,20 @@ test "points are at risk until a snap loses them or a star banks them" {
   expect points(tab) == ["0", "11", "0", "0"]
   expect tab.count(css(".strand")) == 0
   expect tab.texts(css(".picks")) == ["20 picks left", "21 picks left"]
+}
+
+test "a long thread keeps the top bonus lit" {
+  expect open_game(18, rolls: [[1, 1, 1, 1, 1, 1]]).texts(css(".lit b")) == ["+21", "+21"]
+}
+
+test "a game's sixty dice have every number among them" {
+  tab = open_tab("/")
+  tab.click("New game")
+  tab.click("Roll the dice")
+  record = json.decode<Record>(tab.stored(:local, "game") else "")
+  for number in 1..=6 {
+    expect record.rolls.any(roll => roll.any(die => die == number))
+  }
 }
 
 test "a hoop draws its star, its open strand, its start and its tip" {

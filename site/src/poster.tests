@@ -22,6 +22,7 @@ test "each player saves their own star, with their own score" with test_tabs {
   expect ["stars", "crossings", "pegs"].map(id => shapes_in(yours, id).size) == [1, 5, 13]
   expect shapes_in(yours, "stars")[0]
     .contains("M0.0,-100.0 L66.3,74.9 L-99.3,-12.1 L82.3,-56.8 L-23.9,97.1 L0.0,-100.0")
+  expect shapes_in(yours, "stars")[0].contains("#ffc857")
   expect theirs.contains(">1 point · 0 crossings + 1 for 1 star<")
 }
 

@@ -1,6 +1,7 @@
 import random
 import ./game { Roll, Seat, rolls_per_game }
 import ./helpers { played }
+import ./hoop { wound }
 
 fn chosen_die(rival: Rival, game: Game) -> Die? { game.roll()[try rival.choose(game)] }
 
@@ -27,6 +28,12 @@ test "a rival avoids a snap that would cost it points" {
   // The rival has wound 0, 5, 10, 4 for one crossing, and a 5 would take it back to 10.
   game = played([[1, 4, 1, 4, 1, 1], [6, 1, 5, 1, 5, 1]], 7)
   expect chosen_die(each(Rival.all), game) == 1
+}
+
+test "an open thread is worth less to a rival as its picks run out" {
+  // The thread has three crossings, and is long enough for a bonus of three.
+  hoop = wound([4, 4, 4, 4])
+  expect [20, 3, 1, 0].map(picks_left => worth(hoop, picks_left)) == [36, 36, 12, 0]
 }
 
 fn seeded_game(seed: Int) -> Game {
