@@ -90,5 +90,6 @@ task take_rivals_turn {
   slot = rival.choose(@current) else return
   @rivals_aim = slot
   await sleep(700ms)
+  @rivals_aim = none
   play(slot)
 }
