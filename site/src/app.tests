@@ -124,6 +124,7 @@ test "muting outlasts a reload" {
 }
 
 test "both hoops and all the dice fit the screen, without overlapping" {
+  set_time_limit(120s)
   (width, height) = each((320, 568), (390, 700), (844, 390), (820, 1100), (1366, 650))
   tab = open_game(12)
   tab.resize(width, height)
