@@ -32,8 +32,11 @@ It's written in Stet, whose pages are experimental. It has been tried only in Ch
 7. The higher banked score wins, and equal scores tie. A thread that's left open scores nothing.
 
 A rival weighs what a die gains for it against what the dice that it leaves would gain for you.
-Bobbin looks at your reply, but cares little about it. Tassel looks three picks ahead, and Arachne
-to the end of the roll. None of them looks at a later roll.
+Bobbin looks at your reply, but gives it a tenth of the weight. Tassel looks at three picks, counting
+its own, and Arachne to the end of the roll. None of them looks at a later roll.
+
+To a rival, a banked point is worth 10. An open thread's points and bonus are worth 2 each for every
+pick that its player has left, up to 6. Of dice that weigh the same, it takes the first.
 
 ### Where the brief was silent
 

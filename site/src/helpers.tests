@@ -1,8 +1,20 @@
-import ./game { Game, Roll, Rolls, picks_per_roll, rolls_per_game }
+import random
+import ./game { Game, Roll, Rolls, dice_per_roll, picks_per_roll, rolls_per_game }
 
 // A game's rolls that begin with these, and then repeat the last of them.
 pub fn rolls_from(opening: [Roll]) -> Rolls {
   List.filled_by(rolls_per_game, i => opening[min(i, opening.size - 1)])
+}
+
+pub fn seeded_rolls(seed: Int) -> Rolls {
+  var rng = random.new(seed), rolls = List<Roll>()
+  for _ in 0..rolls_per_game {
+    var roll: Roll = [1; dice_per_roll]
+    for edit die in roll { die = 1 + rng.below(6) }
+    rolls.push(roll)
+  }
+
+  rolls
 }
 
 // Plays this many picks, taking each roll's dice from left to right.

@@ -1,6 +1,5 @@
-import random
-import ./game { Roll, Seat, rolls_per_game }
-import ./helpers { played }
+import ./game { Seat }
+import ./helpers { played, seeded_rolls }
 import ./hoop { wound }
 
 fn chosen_die(rival: Rival, game: Game) -> Die? { game.roll()[try rival.choose(game)] }
@@ -36,23 +35,12 @@ test "an open thread is worth less to a rival as its picks run out" {
   expect [20, 3, 1, 0].map(picks_left => worth(hoop, picks_left)) == [36, 36, 12, 0]
 }
 
-fn seeded_game(seed: Int) -> Game {
-  var rng = random.new(seed), rolls = List<Roll>()
-  for _ in 0..rolls_per_game {
-    var roll: Roll = [1; dice_per_roll]
-    for edit die in roll { die = 1 + rng.below(6) }
-    rolls.push(roll)
-  }
-
-  Game(:classic, rolls)
-}
-
 // Plays two hundred sets of dice from both seats.
 fn wins_in_400(rival: Rival, opponent: Rival) -> Int {
   var wins = 0
   for seed in 0..200 {
     for seat in Seat.all {
-      var game = seeded_game(seed)
+      var game = Game(:classic, seeded_rolls(seed))
       while (if game.turn() == seat { rival } else { opponent }).choose(game) is some(slot) {
         _ = game.pick(slot)
       }
