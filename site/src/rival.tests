@@ -1,4 +1,4 @@
-import ./game { Seat }
+import ./game { Roll, Seat }
 import ./helpers { played, seeded_rolls }
 import ./hoop { wound }
 
@@ -27,6 +27,34 @@ test "a rival avoids a snap that would cost it points" {
   // The rival has wound 0, 5, 10, 4 for one crossing, and a 5 would take it back to 10.
   game = played([[1, 4, 1, 4, 1, 1], [6, 1, 5, 1, 5, 1]], 7)
   expect chosen_die(each(Rival.all), game) == 1
+}
+
+test "a rival doesn't block with a roll's last pick, since nobody gets the sixth die" {
+  // The first player needs a 2 for 10 points. For the rival, a 2 crosses nothing, and a 6
+  // crosses 3.
+  game = played([[1, 4, 1, 4, 1, 1], [4, 1, 4, 1, 2, 6]], 9)
+  expect chosen_die(each(Rival.all), game) == 6
+}
+
+test "only Arachne plans for a roll's fifth pick" {
+  // Whoever opens can be sure of three 4s, and the third crosses the first. Nothing scores sooner.
+  game = played([[1, 4, 4, 4, 4, 4]], 0)
+  expect Rival.all.map(rival => chosen_die(rival, game)) == [1, 1, 4]
+}
+
+test "a rival passes up a triangle early in a game, and settles for it near the end" {
+  // The rival has wound two 4s. A third would cross the first, and a 2 would close for 1 point.
+  position: List<Roll> = [[1, 4, 1, 4, 1, 1], [4, 4, 4, 2, 2, 2]]
+  expect chosen_die(:bobbin, played(position, 5)) == 4
+
+  // These snap every thread at its second strand, which leaves both hoops bare.
+  idle: List<Roll> = [
+    [6, 6, 5, 5, 6, 1],
+    [6, 5, 5, 6, 6, 1],
+    [5, 5, 6, 6, 5, 1],
+    [5, 6, 6, 5, 5, 1],
+  ]
+  expect chosen_die(:bobbin, played(idle + idle + position, 45)) == 2
 }
 
 test "an open thread is worth less to a rival as its picks run out" {
