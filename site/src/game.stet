@@ -1,5 +1,5 @@
 // The draft: two players take turns choosing from shared rolls, and each winds their own hoop.
-import ./hoop { Hoop, Step }
+import ./hoop { Hoop, Step, one_more_die, points_of, winding }
 import ./ring { Die, Ring }
 
 pub const dice_per_roll = 6
@@ -35,12 +35,35 @@ pub type Game { rolls: Rolls, hoops: [Hoop; 2], pub readonly moves: List<Move> =
       @moves[earlier].slot != @moves[later].slot
     }
   }
+  // Both hoops have the same ring, and each is just what its player's moves wound.
+  claim @hoops[0].ring == @hoops[1].ring
+  claim identical(@hoops[0], winding(dice_of(@moves, :first), @hoops[0].ring))
+  claim identical(@hoops[1], winding(dice_of(@moves, :second), @hoops[1].ring))
+  // Nobody has a point that they didn't bank by closing a thread, or lacks one that they did.
+  claim points_of(@hoops[0].stars) == @moves.sum(move => banked_by(move, :first))
+  claim points_of(@hoops[1].stars) == @moves.sum(move => banked_by(move, :second))
+
+spec fn banked_by(move: Move, seat: Seat) -> Int {
+  if move.seat == seat { move.step.outcome.banked() } else { 0 }
+}
+
+// The dice that this player took, in order.
+pub spec fn dice_of(moves: [Move], seat: Seat) -> [Die] {
+  moves.filter(move => move.seat == seat).map(move => move.step.die)
+}
 
 pub fn Game.new(ring: Ring, take rolls: Rolls) -> Game {
+  claim result.rolls == rolls and result.moves.is_empty()
+  claim every seat: Seat { result.hoop(seat).ring == ring }
+
   Game { rolls, hoops: [Hoop(ring), Hoop(ring)] }
 }
 
-pub fn Game.hoop(self, seat: Seat) -> read Hoop { @hoops[Int(seat)] }
+pub fn Game.hoop(self, seat: Seat) -> read Hoop {
+  claim identical(result, winding(dice_of(@moves, seat), result.ring))
+
+  @hoops[Int(seat)]
+}
 
 pub fn Game.picks_left(self) -> Int { picks_per_game - @moves.size }
 pub fn Game.is_over(self) -> Bool { @picks_left() == 0 }
@@ -86,10 +109,16 @@ pub fn Game.pick(edit self, slot: Slot) -> Bool {
   spec before = old self
   claim result == before.can_pick(slot)
   claim if not result { identical(self, before) }
+  claim @rolls == before.rolls
 
-  // The die does just what its preview said, and the other player's hoop isn't touched.
-  claim if result and before.turn() is some(seat) and before.preview(slot) is some(step) {
-    @moves == before.moves + [Move { seat, slot, step }]
+  // Just the dice that can be taken have a preview. A die does what its preview said, and the other
+  // player's hoop isn't touched.
+  claim result == (before.preview(slot) is not none)
+  claim if result {
+    before.turn() is some(seat)
+      and before.preview(slot) is some(step)
+      and step.die == before.roll()[slot]
+      and @moves == before.moves + [Move { seat, slot, step }]
       and identical(@hoop(seat), before.hoop(seat).after(step.die))
       and identical(@hoop(seat.other()), before.hoop(seat.other()))
   }
@@ -99,6 +128,10 @@ pub fn Game.pick(edit self, slot: Slot) -> Bool {
   die = @roll()[slot]
   step = @hoops[Int(seat)].wind(die)
   @moves.push(Move { seat, slot, step })
+  prove dice_of(@moves, seat) == dice_of(before.moves, seat) + [die]
+  prove dice_of(@moves, seat.other()) == dice_of(before.moves, seat.other())
+  prove identical(@hoops[Int(seat)], before.hoops[Int(seat)].after(die))
+  proof one_more_die(dice_of(before.moves, seat), die, @hoops[0].ring)
   true
 }
 

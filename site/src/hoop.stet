@@ -4,6 +4,10 @@ import ./thread { Thread, star_bonus }
 
 pub type Outcome = winds | closes(banked: Int, bonus: Int) | snaps(lost: Int)
 
+pub spec fn Outcome.banked(self) -> Int {
+  if self is :closes(points, _) { points } else { 0 }
+}
+
 // What a die does to a hoop. A strand that snaps crosses nothing.
 pub data Step { die: Die, strand: Strand, crossed: List<Strand>, outcome: Outcome }
 
@@ -40,13 +44,22 @@ spec fn crossing_pairs(strands: [Strand]) -> Int {
 
 spec fn strands_of(stars: [Thread]) -> [Strand] { stars.flat_map(star => star.strands) }
 
+pub spec fn points_of(stars: [Thread]) -> Int {
+  stars.sum(star => star.crossings) + stars.sum(star => star.bonus())
+}
+
 pub fn Hoop.new(ring: Ring) -> Hoop { Hoop { ring, thread: Thread(0) } }
 
 pub fn Hoop.banked_strands(self) -> [Strand] { @strands[..@strands.size - @thread.strands.size] }
 pub fn Hoop.banked_crossings(self) -> Int { @stars.sum(star => star.crossings) }
 pub fn Hoop.banked_bonuses(self) -> Int { @stars.sum(star => star.bonus()) }
-pub fn Hoop.score(self) -> Int { @banked_crossings() + @banked_bonuses() }
 pub fn Hoop.at_risk(self) -> Int { @thread.crossings }
+
+pub fn Hoop.score(self) -> Int {
+  claim result == points_of(@stars)
+
+  @banked_crossings() + @banked_bonuses()
+}
 
 // Works out what a die would do, without doing it.
 pub fn Hoop.preview(self, die: Die) -> Step {
@@ -85,6 +98,7 @@ pub fn Hoop.wind(edit self, die: Die) -> Step {
     :snaps(lost) => @score() == before.score() and @at_risk() == 0 and lost == before.at_risk()
   }
 
+  claim points_of(@stars) == points_of(before.stars) + result.outcome.banked()
   claim if is_repeat { @thread.strands.is_empty() } else { @strands == before.strands + [strand] }
 
   // Whatever the die, nobody loses a banked point or a star.
@@ -113,7 +127,24 @@ pub fn Hoop.after(self, die: Die) -> Hoop {
 
 // A new hoop with these dice wound on it.
 pub fn wound(dice: [Die], ring: Ring = :classic) -> Hoop {
+  claim identical(result, winding(dice, ring))
+
   var hoop = Hoop(ring)
-  for die in dice { _ = hoop.wind(die) }
+  for at, die in dice {
+    invariant identical(hoop, winding(dice[..at], ring))
+
+    _ = hoop.wind(die)
+  }
+
   hoop
+}
+
+// What a bare hoop becomes as these dice are wound on it, one after another.
+pub spec fn winding(dice: [Die], ring: Ring) -> Hoop {
+  last = dice.last() else return Hoop(ring)
+  winding(dice[..dice.size - 1], ring).after(last)
+}
+
+pub proof fn one_more_die(dice: [Die], die: Die, ring: Ring) {
+  claim identical(winding(dice + [die], ring), winding(dice, ring).after(die))
 }
