@@ -1,5 +1,7 @@
 import test_tabs { css, open_tab, wait }
-import ./pages { open_game, take_dice, whole_game }
+import ./helpers { seeded_record }
+import ./pages { open_game, open_record, take_dice, whole_game }
+import ./ring { Ring }
 
 with test_tabs
 
@@ -28,4 +30,24 @@ test "against a rival, only your star is kept, and only once with two tabs open"
   wait(5s)
   tab.click("Best stars")
   expect tab.texts(css("dialog small")) == ["Wound by you against Bobbin"]
+}
+
+test "on every ring, a kept star and its picture have the score that the game ended with" {
+  ring = each(Ring.all)
+  var record = seeded_record(ring, 1)
+  last_pick = record.picks.pop() else panic("the game has no picks")
+  tab = open_record(record)
+  take_dice(tab, [last_pick])
+  scores = tab.texts(css(".banked dd")).filter_map(text => text.to_int()).sorted().reversed()
+  expect scores[0] > scores[1] > 1
+
+  tab.reload()
+  tab.click("Best stars")
+  for i, score in scores {
+    expect tab.texts(css("dialog h3"))[i].ends_with(", {score} points")
+    tab.click(css("dialog li:nth-child({i + 1}) .save"))
+    expect tab.downloads()[i].text().contains(">{score} points ·")
+  }
+
+  expect tab.count(css("dialog .peg")) == 2 * ring.pegs
 }

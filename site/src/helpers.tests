@@ -1,5 +1,8 @@
 import random
 import ./game { Game, Roll, Rolls, dice_per_roll, picks_per_roll, rolls_per_game }
+import ./record { Record }
+import ./ring { Ring }
+import ./rival { Rival }
 
 // A game's rolls that begin with these, and then repeat the last of them.
 pub fn rolls_from(opening: [Roll]) -> Rolls {
@@ -22,4 +25,16 @@ pub fn played(opening: [Roll], picks: Int) -> Game {
   var game = Game(:classic, rolls_from(opening))
   for i in 0..picks { _ = game.pick(i % picks_per_roll) }
   game
+}
+
+// A finished game between two friends, who both play as Tassel would, and so close some stars.
+pub fn seeded_record(ring: Ring, seed: Int) -> Record {
+  var record = Record { ring, rival: none, rolls: seeded_rolls(seed) }
+  var game = Game(ring, record.rolls)
+  while Rival.tassel.choose(game) is some(slot) {
+    _ = game.pick(slot)
+    record.picks.push(slot)
+  }
+
+  record
 }

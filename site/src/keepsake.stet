@@ -14,6 +14,10 @@ const endings: List<Text> = ["a", "is", "ion", "ix", "us", "ea"]
 pub data Keepsake { seat: Seat, winder: Text, opponent: Text, ring: Ring, dice: List<Die> }
 
 pub fn Keepsake.new(record: Record, seat: Seat) -> Keepsake {
+  // A star is the very hoop that its player finished with, so it has their score.
+  claim identical(result.hoop(), record.replay().hoop(seat))
+  claim result.hoop().score() == record.replay().hoop(seat).score()
+
   Keepsake {
     seat,
     winder: record.name(seat),

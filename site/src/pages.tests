@@ -14,6 +14,10 @@ pub const opening: List<Roll> = [[4, 4, 4, 4, 4, 1], [6, 4, 5, 5, 1, 2], [6, 1, 
 pub fn open_game(picks: Int, rolls: [Roll] = opening, rival: Rival? = none) -> BrowserTab {
   var record = Record { ring: :classic, rival, rolls: rolls_from(rolls) }
   for i in 0..picks { record.picks.push(i % picks_per_roll) }
+  open_record(record)
+}
+
+pub fn open_record(record: Record) -> BrowserTab {
   tab = open_blank_tab()
   tab.store(:local, "game", json.encode(record))
 

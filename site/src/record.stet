@@ -10,8 +10,15 @@ pub data Record { ring: Ring, rival: Rival?, rolls: Rolls, picks: List<Slot> = [
 pub Record is Json
 
 pub fn Record.replay(self) -> Game {
+  claim every seat: Seat { result.hoop(seat).ring == @ring }
+
   var game = Game(@ring, @rolls)
-  for slot in @picks { _ = game.pick(slot) }
+  for slot in @picks {
+    invariant every seat: Seat { game.hoop(seat).ring == @ring }
+
+    _ = game.pick(slot)
+  }
+
   game
 }
 
