@@ -28,6 +28,8 @@ pub type Game { rolls: Rolls, hoops: [Hoop; 2], pub readonly moves: List<Move> =
   claim @moves.size <= picks_per_game
   // Nobody picks twice in a row.
   claim every i, move in @moves { Int(move.seat) == i % 2 }
+  claim @moves.count(move => move.seat == :first) == (@moves.size + 1) / 2
+  claim @moves.count(move => move.seat == :second) == @moves.size / 2
   // Each move winds the die that was picked, and no die is picked twice.
   claim every i, move in @moves { move.step.die == @rolls[i / picks_per_roll][move.slot] }
   claim every later in 0..@moves.size {
@@ -66,7 +68,15 @@ pub fn Game.hoop(self, seat: Seat) -> read Hoop {
 }
 
 pub fn Game.picks_left(self) -> Int { picks_per_game - @moves.size }
-pub fn Game.is_over(self) -> Bool { @picks_left() == 0 }
+
+pub fn Game.is_over(self) -> Bool {
+  claim result == (@moves.size == 50)
+  claim if result {
+    dice_of(@moves, :first).size == 25 and dice_of(@moves, :second).size == 25
+  }
+
+  @picks_left() == 0
+}
 
 // Whose turn it is, or none once the game is over.
 pub fn Game.turn(self) -> Seat? {
@@ -74,6 +84,9 @@ pub fn Game.turn(self) -> Seat? {
 }
 
 pub fn Game.picks_left_for(self, seat: Seat) -> Int {
+  // The players share the picks that are left, and an odd one goes to whoever is next.
+  claim result == (@picks_left() + if @turn() == seat { 1 } else { 0 }) / 2
+
   picks_per_game / 2 - @moves.count(move => move.seat == seat)
 }
 
@@ -87,11 +100,27 @@ pub fn Game.move_that_took(self, slot: Slot) -> Move? {
   @moves[@roll_index() * picks_per_roll..].first_where(move => move.slot == slot)
 }
 
-pub fn Game.can_pick(self, slot: Slot) -> Bool { not @is_over() and @move_that_took(slot) is none }
+pub fn Game.can_pick(self, slot: Slot) -> Bool {
+  // Until the game ends, every die can be taken that hasn't been since the dice were last rolled.
+  claim result
+    == (@moves.size < 50
+      and every i in @moves.size - @moves.size % 5..@moves.size { @moves[i].slot != slot })
+
+  not @is_over() and @move_that_took(slot) is none
+}
 
 pub fn Game.free_slots(self) -> List<Slot> {
+  claim every slot: Slot { result.has(slot) == @can_pick(slot) }
+
+  // So a game can't get stuck, and even a roll's last pick has two dice to choose from.
+  claim result.size == if @is_over() { 0 } else { 6 - @moves.size % 5 }
+
+  spec taken = @moves[@moves.size - @moves.size % picks_per_roll..]
   var slots = List<Slot>()
   for slot in 0..dice_per_roll {
+    invariant slots.size == if @is_over() { 0 } else { slot - taken_below(taken, slot) }
+
+    proof taken_at_most_once(taken, slot)
     if @can_pick(slot) { slots.push(slot) }
   }
 
@@ -143,4 +172,18 @@ pub fn Game.leader(self) -> Seat? {
 
   lead = @hoop(:first).score() - @hoop(:second).score()
   if lead > 0 { :first } else if lead < 0 { :second } else { none }
+}
+
+// How many of these moves took a die from the left of this place.
+spec fn taken_below(moves: [Move], place: Int) -> Int { moves.count(move => move.slot < place) }
+
+proof fn taken_at_most_once(moves: [Move], slot: Slot) {
+  require every later in 0..moves.size {
+    every earlier in 0..later { moves[earlier].slot != moves[later].slot }
+  }
+
+  claim taken_below(moves, slot + 1)
+    == taken_below(moves, slot) + if moves.any(move => move.slot == slot) { 1 } else { 0 }
+
+  if not moves.is_empty() { taken_at_most_once(moves[..moves.size - 1], slot) }
 }
