@@ -174,6 +174,13 @@ pub fn Game.leader(self) -> Seat? {
   if lead > 0 { :first } else if lead < 0 { :second } else { none }
 }
 
+// Whether two games are the same so far. Their rolls that are yet to come can be anything.
+pub spec fn Game.differs_only_in_later_rolls(self, other: Game) -> Bool {
+  @hoops[0].ring == other.hoops[0].ring and @moves == other.moves and every i in 0..rolls_per_game {
+    i * picks_per_roll > @moves.size or @rolls[i] == other.rolls[i]
+  }
+}
+
 // How many of these moves took a die from the left of this place.
 spec fn taken_below(moves: [Move], place: Int) -> Int { moves.count(move => move.slot < place) }
 

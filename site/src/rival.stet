@@ -1,7 +1,7 @@
 // The computer's players. Each weighs what a die gains for it against what the dice that it leaves
 // would gain for its opponent. None of them sees past the roll that's on the table.
 import json { Json }
-import ./game { Game, Slot, dice_per_roll, picks_per_roll }
+import ./game { Game, Seat, Slot, dice_per_roll, picks_per_roll }
 import ./hoop { Hoop }
 import ./ring { Die }
 
@@ -35,6 +35,16 @@ pub fn Rival.choose(self, game: Game) -> Slot? {
     (gain, reply) = position.weigh(roll[slot], @foresight)
     gain * 100 - reply * @wariness
   })
+}
+
+// A game holds all ten of its rolls from the start, but a rival doesn't peek.
+pub proof fn later_rolls_are_ignored(rival: Rival, one: Game, other: Game) {
+  require one.differs_only_in_later_rolls(other)
+  claim rival.choose(one) == rival.choose(other)
+
+  prove one.roll() == other.roll()
+  prove one.free_slots() == other.free_slots()
+  prove every seat: Seat { identical(one.hoop(seat), other.hoop(seat)) }
 }
 
 // What this die gains, and the most that the opponent can then make of the dice that are left.

@@ -1,4 +1,5 @@
 import test_tabs { css, open_tab, wait }
+import ./helpers { seeded_rolls }
 import ./pages { open_game, points, take_dice }
 import ./rival { Rival }
 
@@ -13,6 +14,33 @@ test "the rival shows its choice, takes it and hands the turn back" {
   wait(1s)
   expect tab.texts(css(".moves p")) == ["You took a 3.", "Tassel took a 4."]
   expect tab.is_visible("Take a die")
+}
+
+test "the rival that picks is the one that was chosen" {
+  // Bobbin closes its own star here, and Tassel blocks yours.
+  (rival, report) = each(
+    (Rival.bobbin, "Bobbin took a 6, closed a star and banked 3 points."),
+    (Rival.tassel, "Tassel took a 5."),
+  )
+  tab = open_game(7, rolls: [[4, 1, 4, 1, 4, 1], [1, 4, 6, 5, 1, 1]], rival: rival)
+  wait(3s)
+  expect tab.texts(css(".moves .seat-second")) == [report]
+}
+
+test "neither the page nor the rival's pick gives away a later roll" {
+  // The rival is about to take the second, the fourth or the first die of a roll.
+  (picks, rolls_seen) = each((1, 1), (13, 3), (25, 6))
+  var screens = List<Text>()
+  for seed in 1..=2 {
+    rolls = seeded_rolls(0)[..rolls_seen] + seeded_rolls(seed)[rolls_seen..]
+    tab = open_game(picks, rolls: rolls, rival: :arachne)
+    wait(5s)
+    expect tab.is_visible("Take a die")
+    screens.push(tab.screen())
+    tab.close()
+  }
+
+  expect screens[0] == screens[1]
 }
 
 test "a person can't pick for the rival" {
