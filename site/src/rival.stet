@@ -4,6 +4,7 @@ import json { Json }
 import ./game { Game, Seat, Slot, dice_per_roll, picks_per_roll }
 import ./hoop { Hoop }
 import ./ring { Die }
+import ./weighing { Choice, best_lead_is_greatest, choice_in, value }
 
 // `foresight` is how many picks a rival looks at, counting its own. `wariness` is how much the
 // opponent's gain counts against its own, as a percentage.
@@ -15,12 +16,40 @@ pub table Rival | label: Str | foresight: Int | wariness: Int {
 
 pub Rival is Json
 
+// Every rival minds what it leaves, and Arachne sees to the end of the roll.
+claim every rival: Rival { rival.foresight >= 2 and rival.wariness > 0 }
+claim Rival.arachne.foresight >= picks_per_roll
+
 // What the player who is about to pick can see.
 data Position { mine: Hoop, theirs: Hoop, dice: List<Die>, picks_left: Int }
+
+// There's a die for each pick that's left in the roll, and one over.
+spec fn Position.is_in_a_roll(self) -> Bool {
+  @picks_left > 0 and @dice.size == (@picks_left - 1) % picks_per_roll + 2
+}
+
+spec fn Position.choice(self) -> Choice {
+  Choice { mine: @mine, theirs: @theirs, dice: @dice, picks_left: @picks_left }
+}
 
 pub fn Rival.choose(self, game: Game) -> Slot? {
   claim (result is none) == game.free_slots().is_empty()
   claim if result is some(slot) { game.can_pick(slot) }
+
+  // No other die weighs more.
+  claim if result is some(chosen) and game.turn() is some(seat) {
+    choice = choice_in(game, seat)
+    most = choice.weight(game.roll()[chosen], @foresight, @wariness)
+    every die in choice.dice { choice.weight(die, @foresight, @wariness) <= most }
+  }
+
+  // However it weighs them, it never throws away points with the last pick of the game.
+  claim if game.picks_left() == 1 and result is some(chosen) {
+    hoop = game.hoop(:second)
+    every slot in game.free_slots() {
+      hoop.after(game.roll()[slot]).score() <= hoop.after(game.roll()[chosen]).score()
+    }
+  }
 
   (slots, roll) = (game.free_slots(), game.roll())
   seat = try game.turn()
@@ -31,6 +60,7 @@ pub fn Rival.choose(self, game: Game) -> Slot? {
     picks_left: game.picks_left(),
   }
 
+  prove identical(position.choice(), choice_in(game, seat))
   slots.max_by(slot => {
     (gain, reply) = position.weigh(roll[slot], @foresight)
     gain * 100 - reply * @wariness
@@ -49,6 +79,9 @@ pub proof fn later_rolls_are_ignored(rival: Rival, one: Game, other: Game) {
 
 // What this die gains, and the most that the opponent can then make of the dice that are left.
 fn Position.weigh(self, die: Die, foresight: Int) -> (Int, Int) {
+  proved require @is_in_a_roll() and @dice.has(die)
+  claim result == (@choice().gain(die), @choice().reply(die, foresight - 1))
+
   next = @after(die)
   own_picks_left = next.picks_left / 2
   gain = worth(next.theirs, own_picks_left) - worth(@mine, own_picks_left + 1)
@@ -57,9 +90,23 @@ fn Position.weigh(self, die: Die, foresight: Int) -> (Int, Int) {
 }
 
 fn Position.best_margin(self, foresight: Int) -> Int {
+  proved require @is_in_a_roll()
+  spec most = @choice().best_lead(@dice, foresight - 1)
+  claim result == most
+
+  proof best_lead_is_greatest(@choice(), @dice, foresight - 1)
+  numbers = Set.of(@dice)
   var best = Int.min_value()
-  for die in Set.of(@dice) {
+  for die in numbers {
+    invariant best == Int.min_value() or best <= most
+    invariant every tried in numbers {
+      _rest.has(tried) or @choice().lead(tried, foresight - 1) <= best <= most
+    }
+
     (gain, reply) = @weigh(die, foresight)
+    prove @dice.has(die)
+    prove gain - reply == @choice().lead(die, foresight - 1)
+    prove gain - reply <= most
     best = max(best, gain - reply)
   }
 
@@ -76,6 +123,8 @@ fn Position.after(self, die: Die) -> Position {
 // A hoop's worth, in tenths of a point. An open thread is discounted by a rough chance of its
 // closing, which falls to nothing as the player runs out of picks.
 fn worth(hoop: Hoop, picks_left: Int) -> Int {
+  claim result == value(hoop, picks_left)
+
   chance_in_ten = min(2 * picks_left, 6)
   hoop.score() * 10 + (hoop.at_risk() + hoop.thread.bonus()) * chance_in_ten
 }
