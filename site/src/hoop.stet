@@ -50,7 +50,12 @@ pub spec fn points_of(stars: [Thread]) -> Int {
 
 pub fn Hoop.new(ring: Ring) -> Hoop { Hoop { ring, thread: Thread(0) } }
 
-pub fn Hoop.banked_strands(self) -> [Strand] { @strands[..@strands.size - @thread.strands.size] }
+pub fn Hoop.banked_strands(self) -> [Strand] {
+  claim result == strands_of(@stars)
+
+  @strands[..@strands.size - @thread.strands.size]
+}
+
 pub fn Hoop.banked_crossings(self) -> Int { @stars.sum(star => star.crossings) }
 pub fn Hoop.banked_bonuses(self) -> Int { @stars.sum(star => star.bonus()) }
 pub fn Hoop.at_risk(self) -> Int { @thread.crossings }
@@ -100,6 +105,25 @@ pub fn Hoop.wind(edit self, die: Die) -> Step {
 
   claim points_of(@stars) == points_of(before.stars) + result.outcome.banked()
   claim if is_repeat { @thread.strands.is_empty() } else { @strands == before.strands + [strand] }
+  claim result.crossed
+    == if is_repeat { [] } else { before.strands.filter(other => strand.crosses(other)) }
+
+  // A star's bonus goes by its length, and the shortest has three strands.
+  claim if result.outcome is :closes(_, bonus) {
+    length = before.thread.strands.size + 1
+    length >= 3 and bonus == [1, 3, 6, 10, 15, 21][min(length, 8) - 3]
+  }
+
+  // Only a close adds a star, and only a snap takes a thread off.
+  claim @stars.size == before.stars.size + if result.outcome is :closes(_, _) { 1 } else { 0 }
+  claim @snapped == if is_repeat { before.snapped + [before.thread] } else { before.snapped }
+
+  // After either, a new thread starts one peg clockwise from where the last one started.
+  claim if result.outcome == :winds {
+    @thread.start == before.thread.start
+  } else {
+    @thread.strands.is_empty() and @thread.start == (before.thread.start + 1) % @ring.pegs
+  }
 
   // Whatever the die, nobody loses a banked point or a star.
   claim @score() >= before.score() and @stars.starts_with(before.stars)
