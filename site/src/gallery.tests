@@ -51,3 +51,18 @@ test "on every ring, a kept star and its picture have the score that the game en
 
   expect tab.count(css("dialog .peg")) == 2 * ring.pegs
 }
+
+test "a damaged gallery doesn't stop a game from ending, or its stars from being kept" {
+  tab = open_game(49, rolls: whole_game)
+  tab.store(
+    :local,
+    "shelf",
+    each(
+      "[",
+      `{"stars":[{"seat":"first","winder":"Sun","opponent":"Moon","ring":"classic","dice":[7]}]}`,
+    ),
+  )
+  take_dice(tab, [4])
+  tab.click("Best stars")
+  expect tab.texts(css("dialog h3")) == ["Casopix, 11 points", "Casopea, 1 point"]
+}

@@ -51,6 +51,21 @@ pub fn Shelf.new() -> Shelf { Shelf {} }
 
 // Two tabs can finish the same game, so a star that's already here isn't added again.
 pub fn Shelf.offer(edit self, star: Keepsake) {
+  spec before = old @stars
+  claim if before.has(star) { @stars == before }
+  claim if not before.has(star) {
+    @stars.size == min(before.size + 1, 8)
+      and every i in 1..@stars.size { @stars[i - 1].hoop().score() >= @stars[i].hoop().score() }
+  }
+
+  // No star comes from nowhere, and none is dropped unless the shelf is full of ones as good.
+  claim every kept in @stars { kept == star or before.has(kept) }
+  claim every offered in before + [star] {
+    @stars.has(offered)
+      or (@stars.size == 8
+        and every kept in @stars { kept.hoop().score() >= offered.hoop().score() })
+  }
+
   if @stars.has(star) { return }
   @stars.push(star)
   @stars.sort_by(it => -it.hoop().score())

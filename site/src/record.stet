@@ -25,6 +25,12 @@ pub fn Record.replay(self) -> Game {
 // Adds a pick that was chosen while looking at `seen`. If another tab has played since, the pick
 // would go to the wrong player or the wrong game, so it's dropped.
 pub fn Record.add_pick(edit self, slot: Slot, seen: Record) {
+  claim if old self == seen {
+    self == Record { ..seen, picks: @picks } and @picks == seen.picks + [slot]
+  } else {
+    self == old self
+  }
+
   if self == seen { @picks.push(slot) }
 }
 
