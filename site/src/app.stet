@@ -11,6 +11,9 @@ import ./session
 import ./sound
 import ./tray { Tray }
 
+// Dice are thrown only to deal a whole game, so no handler or rival can throw one again.
+claim never uses Random except [session.deal]
+
 type Popup = new_game | rules | gallery
 type Shortcut = take_die(Int) | open(Popup)
 

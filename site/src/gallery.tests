@@ -11,6 +11,15 @@ test "the gallery says when it's empty" {
   expect tab.is_visible("There are none yet. Finish a game, and your star will hang here.")
 }
 
+test "a game that's given up before its last pick leaves no star" {
+  tab = open_game(48, rolls: whole_game)
+  take_dice(tab, [3])
+  tab.click("New game")
+  tab.click("Roll the dice")
+  tab.click("Best stars")
+  expect tab.is_visible("There are none yet. Finish a game, and your star will hang here.")
+}
+
 test "both friends' stars outlast their game, and can still be saved" {
   tab = open_game(49, rolls: whole_game)
   take_dice(tab, [4])
