@@ -1,4 +1,5 @@
 import test_tabs { css }
+import ./helpers { seeded_record }
 import ./pages { open_game, whole_game }
 import ./ring { Die }
 
@@ -31,4 +32,22 @@ test "a player who closed nothing still has their threads to keep" {
   picture = svg(Keepsake { seat: :first, winder: "Sun", opponent: "Moon", ring: :classic, dice })
   expect ["loose", "stars", "crossings"].map(id => shapes_in(picture, id).size) == [2, 0, 0]
   expect picture.contains(">0 points · No thread was closed<")
+}
+
+test "a picture has all of its player's stars and crossings, on every ring" {
+  (ring, seat) = (each(Ring.all), each(Seat.all))
+  record = seeded_record(ring, 1)
+  (hoop, picture) = (record.replay().hoop(seat), svg(Keepsake(record, seat)))
+  expect ["stars", "crossings", "pegs"].map(id => shapes_in(picture, id).size)
+    == [hoop.stars.size, hoop.banked_crossings(), ring.pegs]
+  for i, star in hoop.stars {
+    expect shapes_in(picture, "stars")[i].contains(path_along(ring, star.strands))
+  }
+}
+
+test "a picture adds up several stars" {
+  // These are two triangles, one peg apart, and each side of the second crosses two of the first.
+  dice: List<Die> = [2, 2, 2, 2, 2, 2]
+  picture = svg(Keepsake { seat: :first, winder: "Sun", opponent: "Moon", ring: :tight, dice })
+  expect picture.contains(">8 points · 6 crossings + 2 for 2 stars<")
 }

@@ -1,0 +1,63 @@
+// Plays whole games on the page, and reads the screen back after every pick. The rules and the
+// geometry have their own checks, so here they say what the screen should have.
+import test_tabs { BrowserTab, css }
+import ./game { Game, Slot }
+import ./geometry { path_along, peg_point }
+import ./helpers { seeded_record }
+import ./pages { open_record, take_dice }
+import ./ring { Ring }
+
+with test_tabs
+
+fn expect_side(tab: BrowserTab, game: Game, seat: Seat) {
+  (side, hoop) = (".player.seat-{seat.name}", game.hoop(seat))
+  expect tab.texts(css("{side} dd")) == ["{hoop.at_risk()}", "{hoop.score()}"]
+  expect [".star", ".bead", ".strand"].map(part => tab.count(css("{side} {part}")))
+    == [hoop.stars.size, hoop.banked_crossings(), hoop.thread.strands.size]
+  for star in hoop.stars {
+    expect tab.count(css("{side} .star[d='{path_along(hoop.ring, star.strands)}']")) == 1
+  }
+
+  for strand in hoop.thread.strands {
+    expect tab.count(css("{side} .strand[d='{path_along(hoop.ring, [strand])}']")) == 1
+  }
+
+  (start, tip) = (peg_point(hoop.ring, hoop.thread.start), peg_point(hoop.ring, hoop.thread.tip()))
+  expect tab.attribute(css("{side} .start"), "transform") == "translate({start.x} {start.y})"
+  for part in [".tip", ".peg"] {
+    expect tab.count(css("{side} {part}[cx='{tip.x}'][cy='{tip.y}']")) == 1
+  }
+}
+
+fn expect_aim(tab: BrowserTab, game: Game, ring: Ring, slot: Slot) {
+  step = game.preview(slot) else panic("the die can't be taken")
+  color = match step.outcome {
+    :winds => "winds"
+    :closes(_, _) => "closes"
+    :snaps(_) => "snaps"
+  }
+
+  (path, rim) = (path_along(ring, [step.strand]), peg_point(ring, step.strand.to, radius: 121.0))
+  expect tab.count(css("#die-{slot}.{color}")) == 1
+  expect tab.attribute(css(".aimed"), "d") == path
+  expect tab.count(css(".active .crossing")) == step.crossed.size
+  expect tab.count(css(".active .{color} .route[d='{path}']")) == 1
+  expect tab.count(css(".active .landing[transform^='translate({rim.x} {rim.y})']")) == 1
+}
+
+test "the page shows the game as it stands after every pick, on every ring" {
+  set_time_limit(120s)
+  ring = each(Ring.all)
+  var record = seeded_record(ring, 1), game = Game(ring, record.rolls)
+  picks = replace(edit record.picks, [])
+  tab = open_record(record)
+  for slot in picks {
+    tab.hover(css("#die-{slot}"))
+    expect_aim(tab, game, ring, slot)
+    take_dice(tab, [slot])
+    _ = game.pick(slot)
+    for seat in Seat.all { expect_side(tab, game, seat) }
+  }
+
+  expect Seat.all.any(seat => game.hoop(seat).stars.size > 1)
+}
