@@ -1,7 +1,5 @@
-import json
 import test_tabs { css, open_blank_tab, open_tab, wait }
-import ./pages { open_game, points, take_dice }
-import ./record { Record }
+import ./pages { open_game, points, saved_game, take_dice }
 
 with test_tabs
 
@@ -40,7 +38,7 @@ test "a game's sixty dice have every number among them" {
   tab = open_tab("/")
   tab.click("New game")
   tab.click("Roll the dice")
-  record = json.decode<Record>(tab.stored(:local, "game") else "")
+  record = saved_game(tab)
   for number in 1..=6 {
     expect record.rolls.any(roll => roll.any(die => die == number))
   }

@@ -1,5 +1,5 @@
 import test_tabs { css, wait }
-import ./pages { open_game, points }
+import ./pages { open_game, points, saved_game, take_dice }
 
 with test_tabs
 
@@ -37,4 +37,33 @@ test "a rival that was about to pick doesn't pick in the new game" {
   tab.click("Roll the dice")
   wait(5s)
   expect tab.texts(css(".picks")) == ["25 picks left", "25 picks left"]
+}
+
+test "each new game has dice of its own" {
+  tab = open_game(0)
+  for _ in 0..2 {
+    before = saved_game(tab).rolls
+    tab.click("New game")
+    tab.click("Roll the dice")
+    expect saved_game(tab).rolls != before
+  }
+}
+
+test "the last game's star doesn't burst over the new one" {
+  tab = open_game(8)
+  tab.click(css("#die-3"))
+  tab.click("New game")
+  expect tab.count(css(".flourish")) == 1
+  tab.click("Roll the dice")
+  expect tab.count(css(".flourish")) == 0
+}
+
+test "a new game that can't be saved is still the one that's played" {
+  tab = open_game(10)
+  tab.set_storage_full(true)
+  tab.click("New game")
+  tab.click("Roll the dice")
+  wait(1s)
+  take_dice(tab, [0])
+  expect tab.texts(css(".picks")) == ["24 picks left", "25 picks left"]
 }

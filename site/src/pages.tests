@@ -27,6 +27,10 @@ pub fn open_record(record: Record) -> BrowserTab {
   tab
 }
 
+pub fn saved_game(tab: BrowserTab) -> Record {
+  json.decode<Record>(tab.stored(:local, "game") else "")
+}
+
 // Clicks each of these dice, at a person's pace.
 pub fn take_dice(tab: BrowserTab, slots: [Int]) {
   for slot in slots {

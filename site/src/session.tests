@@ -1,6 +1,7 @@
+import json
 import test_tabs { css, open_tab, wait }
-import ./helpers { seeded_rolls }
-import ./pages { open_game, points, take_dice }
+import ./helpers { rolls_from, seeded_rolls }
+import ./pages { open_game, points, saved_game, take_dice }
 import ./rival { Rival }
 
 with test_tabs
@@ -64,6 +65,30 @@ test "two tabs share one game, and the rival picks once between them" {
   other.fire_event(css("#die-1"), "click")
   wait(10s)
   expect (tab.count(css(".taken")), other.count(css(".taken"))) == (2, 2)
+}
+
+test "a pick is dropped if another tab has just taken that turn" {
+  tab = open_game(0)
+  tab.store(:local, "game", json.encode(Record { ..saved_game(tab), picks: [5] }), is_heard: false)
+  tab.click(css("#die-0"))
+  expect saved_game(tab).picks == [5]
+  expect tab.texts(css(".moves p")) == ["Sun took a 1."]
+}
+
+test "a rival chooses again if another tab changes the game while it aims" {
+  // It wants the 4, to block a triangle. The other game has that die in another place.
+  tab = open_game(3, rolls: [[3, 1, 3, 2, 4, 2]], rival: :tassel)
+  wait(1s)
+  other_game = Record { ..saved_game(tab), rolls: rolls_from([[3, 1, 3, 2, 2, 4]]) }
+  tab.store(:local, "game", json.encode(other_game))
+  wait(5s)
+  expect saved_game(tab).picks == [0, 1, 2, 5]
+}
+
+test "a click on a die that's gone saves nothing" {
+  tab = open_game(1)
+  tab.fire_event(css("#die-0"), "click")
+  expect saved_game(tab).picks == [0]
 }
 
 test "a double click on a roll's last pick takes nothing from the next roll" {
