@@ -94,6 +94,13 @@ test "a number key takes that die, once, if it's on the table" {
   expect tab.texts(css(".moves p")) == ["Sun took a 4.", "Moon took a 1."]
 }
 
+test "each number has its key" {
+  number = each(1..7)
+  tab = open_game(0, rolls: [[6, 1, 5, 2, 3, 4]])
+  tab.press("{number}")
+  expect tab.texts(css(".moves p")) == ["Sun took a {number}."]
+}
+
 test "holding Enter on a die doesn't take the next roll's die too" {
   tab = open_game(4)
   tab.focus(css("#die-4"))

@@ -1,5 +1,6 @@
 import test_tabs { css }
-import ./pages { open_game, points, take_dice, whole_game }
+import ./game { Roll }
+import ./pages { open_game, open_record, points, saved_game, take_dice, whole_game }
 
 with test_tabs
 
@@ -7,6 +8,7 @@ test "the last pick brings the result, in which an open thread counts for nothin
   tab = open_game(49, rolls: whole_game)
   take_dice(tab, [4])
   expect tab.is_focused(css("h2", text: "Sun wins by 10"))
+  expect tab.texts(css(".results h2.seat-first")) == ["Sun wins by 10"]
   expect points(tab) == ["2", "11", "0", "1"]
   expect tab.texts(css(".at-risk dt")) == ["Left open", "Left open"]
   expect tab.texts(css(".breakdown"))
@@ -31,6 +33,21 @@ test "the chart steps up at the picks that scored" {
   expect tab.attribute(css(".seat-second .kept"), "d") == "M0,100 H245 V95 H250"
   expect tab.attribute(css(".seat-second .risked"), "d")
     == "M0,100 H25 V95 H35 V100 H245 V95 H250 V100 Z M0,100 H245 V95 H250 V100 Z"
+}
+
+test "the chart has room for points that were never banked" {
+  // Each player winds twelve 1s and a 6, for 13 crossings, and from then on only snaps.
+  ones: List<Roll> = List.filled(4, [1; 6])
+  turning: List<Roll> = [[1, 1, 1, 1, 6, 1]]
+  tab = open_game(50, rolls: ones + turning + whole_game[2..7])
+  expect points(tab) == ["0", "0", "0", "0"]
+  expect tab.texts(css(".race text"))[..3] == ["0", "10", "20"]
+}
+
+test "the chart leaves out a saved pick that breaks the rules" {
+  var record = saved_game(open_game(50, rolls: whole_game))
+  record.picks.insert(1, 0)
+  expect open_record(record).attribute(css(".seat-first .kept"), "d") == "M0,100 H40 V45 H250"
 }
 
 test "playing again starts from bare hoops" {
