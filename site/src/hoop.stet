@@ -154,12 +154,7 @@ pub fn wound(dice: [Die], ring: Ring = :classic) -> Hoop {
   claim identical(result, winding(dice, ring))
 
   var hoop = Hoop(ring)
-  for at, die in dice {
-    invariant identical(hoop, winding(dice[..at], ring))
-
-    _ = hoop.wind(die)
-  }
-
+  for die in dice { _ = hoop.wind(die) }
   hoop
 }
 

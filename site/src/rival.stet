@@ -2,7 +2,7 @@
 // would gain for its opponent. None of them sees past the roll that's on the table.
 import json { Json }
 import ./game { Game, Seat, Slot, dice_per_roll, picks_per_roll }
-import ./hoop { Hoop }
+import ./hoop { Hoop, points_of }
 import ./ring { Die }
 import ./weighing { Choice, best_lead_is_greatest, choice_in, value }
 
@@ -61,10 +61,7 @@ pub fn Rival.choose(self, game: Game) -> Slot? {
   }
 
   prove identical(position.choice(), choice_in(game, seat))
-  slots.max_by(slot => {
-    (gain, reply) = position.weigh(roll[slot], @foresight)
-    gain * 100 - reply * @wariness
-  })
+  slots.max_by(slot => position.weight_for(self, roll[slot]))
 }
 
 // A game holds all ten of its rolls from the start, but a rival doesn't peek.
@@ -75,6 +72,22 @@ pub proof fn later_rolls_are_ignored(rival: Rival, one: Game, other: Game) {
   prove one.roll() == other.roll()
   prove one.free_slots() == other.free_slots()
   prove every seat: Seat { identical(one.hoop(seat), other.hoop(seat)) }
+}
+
+fn Position.weight_for(self, rival: Rival, die: Die) -> Int {
+  proved require @is_in_a_roll() and @dice.has(die)
+  claim result == @choice().weight(die, rival.foresight, rival.wariness)
+  claim if @picks_left == 1 {
+    result == 1000 * points_of(@mine.after(die).stars) - 100 * value(@mine, 1)
+  }
+
+  (gain, reply) = @weigh(die, rival.foresight)
+  prove if @picks_left == 1 { reply == 0 }
+  prove if @picks_left == 1 {
+    gain == 10 * points_of(@mine.after(die).stars) - value(@mine, 1)
+  }
+
+  gain * 100 - reply * rival.wariness
 }
 
 // What this die gains, and the most that the opponent can then make of the dice that are left.

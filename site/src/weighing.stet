@@ -1,5 +1,5 @@
 // What it means for a rival to weigh a die. These definitions are only for rival.stet's claims, and
-// share no code with its search.
+// share only the game's rules with its search.
 import ./game { Game, Seat }
 import ./hoop { Hoop, points_of }
 import ./ring { Die }
@@ -18,6 +18,8 @@ pub spec fn choice_in(game: Game, seat: Seat) -> Choice {
 
 // What a die gains, less a percentage of what the dice that it leaves would gain for the opponent.
 pub spec fn Choice.weight(self, die: Die, foresight: Int, wariness: Int) -> Int {
+  opaque
+
   100 * @gain(die) - wariness * @reply(die, foresight - 1)
 }
 
