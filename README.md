@@ -57,24 +57,50 @@ These hold for every ring and every run of dice, in any call that returns.
 - **hoop.stet.** No strand is on a ring twice. A thread snaps exactly when it repeats a strand, and
   otherwise closes exactly when it lands on its start. Every crossing on the ring is counted once,
   as banked if it's between closed threads' strands, and otherwise as at risk. A score changes only
-  when a thread closes, by the amount that the preview gave, and never falls.
-- **game.stet.** Turns alternate, no die is taken twice, and there are at most 50 picks. A pick winds
-  that die on the picker's ring and leaves the other ring alone, and a refused pick changes nothing.
-  The leader is whoever has banked more.
-- **rival.stet.** A rival chooses only a die that the game would let it take.
+  when a thread closes, by the amount that the preview gave, and never falls. The bonuses are those
+  of rule 4, and a new thread starts where rule 6 says.
+- **game.stet.** Turns alternate, and a game ends exactly when each player has had 25 picks. Until
+  then every free die can be taken, and there are at least two. No die is taken twice. Each die that
+  can be taken has a preview, and does what that says, to the picker's ring alone. A refused pick
+  changes nothing, and no pick changes the rolls. Each ring is just what its player's dice wound, and
+  each score is the sum of what their closing moves banked. The leader is whoever has banked more.
+- **rival.stet.** A rival chooses whenever a die is free, and only a die that it may take. No other
+  free die weighs more, as weighing.stet defines that: its own gain, less a share of the best that
+  you can then do, as far as it looks and never past the roll's fifth pick. Every rival gives your
+  reply some weight, and Arachne sees the whole roll. With the game's last pick, a rival banks the
+  most that it can. Its choice is the same whatever the later rolls are.
+- **record.stet.** A pick is added only to the very game that it was chosen in.
+- **keepsake.stet.** A player's star is the ring that they have in the saved game, with the same
+  score. Once a new star is offered to the gallery, that has at most eight, with the highest first.
+  A star is dropped only if eight others score at least as much.
+
+The compiler also checks that the page's code draws random numbers only to deal a whole game.
+
+### Where the proofs stop
+
+They're about values, and not about the views or the browser's storage. They don't show that a call
+returns: overflow and indexes are checked at run time wherever they aren't proved safe. What's saved
+is checked as it's read, and gives way to a new game or an empty gallery if it's damaged.
 
 ## What's only tested
 
 - That peg order agrees with straight lines, for every pair of strands on every ring, and that scores
   agree with a separate, plain model on generated dice.
-- The bonuses' sizes, where a new thread starts, that every free die can be taken, and that a game
-  lasts its full length.
-- How the rivals choose: they close, block and avoid snaps in set positions, and each beats the one
-  before it in most of 400 games.
-- All that the page shows and does: figures, drawings, hints, the chart, the saved picture, keys,
-  double clicks, reloads, two tabs, full or damaged storage, and the fit on five screens.
+- How far Bobbin and Tassel look, how much weight each rival gives to your gain, and how it breaks
+  ties. Each agrees with a separate, plain model at every pick of eight games on each ring, and in
+  generated positions. They close, block and avoid snaps in set positions, and on 13 pegs each beats
+  the one before it in most of 400 games.
+- That a saved game is played again with its own dice and picks. That the page asks the rival you
+  chose, shows no later roll, and keeps only people's stars from finished games. That the older of
+  two tied stars stays ahead.
+- That the hints match the picks that could follow, in ten games on each ring.
+- All else that the page shows and does: figures, drawings and the saved picture, through a whole
+  game on each ring; the chart, keys, double clicks, reloads, two tabs, full or damaged storage, and
+  the fit on five screens.
 
-The animations were only looked at. The notes for a move are tested, but nobody has listened to them.
+The animations were only looked at. The notes for a move are tested, but nobody has listened to them,
+and no test shows that **Mute** silences them. Every number turns up on the dice, but no test shows
+that they're fair.
 
 ## The code
 
@@ -83,6 +109,7 @@ It's all in site/src.
 | Files | What they have |
 |-|-|
 | ring, thread, hoop, game, rival | The rules, and their claims |
+| weighing | What the rival's claims mean by a die's weight. The page never runs it |
 | record, keepsake | What's saved. It's dice and picks, so every score is worked out again by the rules |
 | hints, words, geometry, dyes, tune, poster | Plain functions for what's said, drawn and played |
 | session, best_stars, sound | The page's state |
