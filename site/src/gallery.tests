@@ -75,3 +75,15 @@ test "a damaged gallery doesn't stop a game from ending, or its stars from being
   tab.click("Best stars")
   expect tab.texts(css("dialog h3")) == ["Casopix, 11 points", "Casopea, 1 point"]
 }
+
+test "stars that couldn't be saved as the game ended are saved before the next one begins" {
+  tab = open_game(49, rolls: whole_game)
+  tab.set_storage_full(true)
+  take_dice(tab, [4])
+  tab.set_storage_full(false)
+  tab.click("Play again")
+  tab.click("Roll the dice")
+  tab.reload()
+  tab.click("Best stars")
+  expect tab.texts(css("dialog h3")) == ["Casopix, 11 points", "Casopea, 1 point"]
+}
