@@ -1,7 +1,10 @@
-import test_tabs { css, open_tab, wait }
+import json
+import test_tabs { BrowserTab, css, open_tab, wait }
 import ./helpers { seeded_record }
+import ./keepsake { Shelf }
 import ./pages { open_game, open_record, take_dice, whole_game }
 import ./ring { Ring }
+import ./rival { Rival }
 
 with test_tabs
 
@@ -86,4 +89,32 @@ test "stars that couldn't be saved as the game ended are saved before the next o
   tab.reload()
   tab.click("Best stars")
   expect tab.texts(css("dialog h3")) == ["Casopix, 11 points", "Casopea, 1 point"]
+}
+
+test "whenever there's room, a finished game's stars are saved" {
+  rival = each(none, some(Rival.bobbin))
+  people: List<Text> = if rival is none { ["Sun", "Moon"] } else { ["You"] }
+
+  // With 50 picks and no gallery, the browser stopped after saving the game.
+  tab = open_game(each(50, 48), rolls: whole_game, rival: rival)
+  for visit in 1..=each(1, 2) {
+    is_full = each(false, true)
+    tab.set_storage_full(is_full)
+    if visit > 1 { tab.reload() }
+    if not tab.is_visible("Play again") {
+      take_dice(tab, if rival is none { [3, 4] } else { [3] })
+    }
+
+    expect is_full or saved_winders(tab) == people
+  }
+
+  tab.set_storage_full(false)
+  tab.click("Play again")
+  tab.click("Roll the dice")
+  expect saved_winders(tab) == people
+}
+
+fn saved_winders(tab: BrowserTab) -> List<Text> {
+  text = tab.stored(:local, "shelf") else return []
+  json.decode<Shelf>(text).stars.map(star => star.winder)
 }
