@@ -35,6 +35,8 @@ fn roll_dice() -> Roll {
 }
 
 pub fn start(ring: Ring, rival: Rival?) {
+  // If saving the last game's stars has failed so far, this is the last chance.
+  keep_stars()
   @saved.set(deal(ring, rival))
   @fresh_moves.clear()
   @persons_aim = none
@@ -56,10 +58,17 @@ fn play(slot: Slot) {
   if @persons_aim == slot { @persons_aim = none }
   if @current.roll_index() != roll_index { let_dice_settle() }
   if @current.moves.last() is some(move) { show_move(@current.moves.size, move) }
-  if @current.is_over() { keep_stars() }
+}
+
+// This runs at the last pick, and also when the page opens on a finished game.
+task hang_up_stars {
+  restart on @setup
+
+  keep_stars()
 }
 
 fn keep_stars() {
+  if not @current.is_over() { return }
   best_stars.offer(Keepsake(@setup, :first))
   if @setup.rival is none { best_stars.offer(Keepsake(@setup, :second)) }
 }
