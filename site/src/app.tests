@@ -67,6 +67,13 @@ test "a reload keeps the game" {
   expect points(tab) == ["0", "11", "0", "0"]
 }
 
+test "a reload doesn't throw a first visit's dice again" {
+  tab = open_tab("/")
+  before = tab.screen()
+  tab.reload()
+  expect tab.screen() == before
+}
+
 test "the game goes on when the browser can't save it" {
   tab = open_game(7)
   tab.set_storage_full(true)
