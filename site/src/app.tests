@@ -74,6 +74,25 @@ test "a reload doesn't throw a first visit's dice again" {
   expect tab.screen() == before
 }
 
+test "however a game began, a second tab and a reload show the same one" {
+  tab = open_blank_tab()
+  tab.store(:local, "sound", "false")
+  if each(false, true) { tab.store(:local, "game", "damaged") }
+  tab.visit("/")
+  if each(false, true) {
+    tab.click("New game")
+    tab.click("Roll the dice")
+    wait(1s)
+  }
+
+  if each(false, true) { take_dice(tab, [0]) }
+  wait(3s)
+  before = tab.screen()
+  expect open_tab("/").screen() == before and tab.screen() == before
+  tab.reload()
+  expect tab.screen() == before
+}
+
 test "the game goes on when the browser can't save it" {
   tab = open_game(7)
   tab.set_storage_full(true)
