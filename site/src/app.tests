@@ -75,18 +75,26 @@ test "a reload doesn't throw a first visit's dice again" {
 }
 
 test "however a game began, a second tab and a reload show the same one" {
+  (is_damaged, starts_anew, picks) = (each(false, true), each(false, true), each(false, true))
   tab = open_blank_tab()
   tab.store(:local, "sound", "false")
-  if each(false, true) { tab.store(:local, "game", "damaged") }
+  if is_damaged { tab.store(:local, "game", "damaged") }
   tab.visit("/")
-  if each(false, true) {
+  if starts_anew {
     tab.click("New game")
     tab.click("Roll the dice")
     wait(1s)
   }
 
-  if each(false, true) { take_dice(tab, [0]) }
+  if picks { take_dice(tab, [0]) }
   wait(3s)
+
+  // Another version may be able to read the old game, so it's left alone until someone plays.
+  if is_damaged and not starts_anew and not picks {
+    expect tab.stored(:local, "game") == "damaged"
+    return
+  }
+
   before = tab.screen()
   expect open_tab("/").screen() == before and tab.screen() == before
   tab.reload()
@@ -102,10 +110,12 @@ test "the game goes on when the browser can't save it" {
 
 test "a damaged save gives way to a new game" {
   tab = open_blank_tab()
-  tab.store(:local, "game", `{"ring":"classic","rolls":[[9]],"picks":[0]}`)
+  damaged = `{"ring":"classic","rolls":[[9]],"picks":[0]}`
+  tab.store(:local, "game", damaged)
   tab.visit("/")
   tab.click(css("#die-0"))
   expect tab.count(css(".seat-first .strand")) == 1
+  expect tab.stored(:local, "game.unread") == damaged
 }
 
 test "a number key takes that die, once, if it's on the table" {

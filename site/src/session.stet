@@ -34,6 +34,12 @@ fn roll_dice() -> Roll {
   roll
 }
 
+// Until the first deal is saved, a reload or another tab would deal its own. An empty change saves
+// it, and spares both another tab's game and one that this version can't read.
+task save_first_deal {
+  if @saved.found is none { @saved.change(_ => {}) }
+}
+
 pub fn start(ring: Ring, rival: Rival?) {
   // If saving the last game's stars has failed so far, this is the last chance.
   keep_stars()
