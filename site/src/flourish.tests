@@ -1,5 +1,7 @@
+import json
 import test_tabs { css, open_tab, wait }
-import ./pages { open_game }
+import ./pages { open_game, saved_game }
+import ./record { Record }
 
 with test_tabs
 
@@ -30,4 +32,18 @@ test "a star doesn't burst over a game that another tab has just begun" {
   expect tab.texts(css(".flourish")) == ["★ 11"]
   other.click("Roll the dice")
   expect tab.texts(css(".flourish")) == []
+}
+
+test "whatever another tab saves, a flourish stays just if its move is still in the game" {
+  tab = open_game(8)
+  tab.click(css("#die-3"))
+  game = saved_game(tab)
+  (saved, has_move) = each(
+    (Record { ..game, picks: game.picks + [4] }, true),
+    (Record { ..game, picks: game.picks[..8] }, false),
+    (Record { ..game, picks: game.picks[..8] + [4] }, false),
+    (Record { ..game, ring: :tight }, false),
+  )
+  tab.store(:local, "game", json.encode(saved))
+  expect tab.count(css(".flourish")) == if has_move { 1 } else { 0 }
 }
