@@ -21,8 +21,10 @@ var rivals_aim: Slot? = none
 pub live aimed_slot = if @is_rivals_turn { @rivals_aim } else { @persons_aim }
 pub live aimed_step = if @aimed_slot is some(slot) { @current.preview(slot) } else { none }
 
-// The moves that are still being animated, by their place in the game.
-pub var fresh_moves = Map<Int, Move>()
+// The moves that are still being animated, by their place in the game. Any tab can replace the
+// game, and its moves then go with it.
+var shown_moves = Map<Int, Move>()
+pub live fresh_moves = @shown_moves.filter((place, move) => @current.moves.get(place) == move)
 
 fn deal(ring: Ring, rival: Rival?) -> Record {
   Record { ring, rival, rolls: List.filled_by(rolls_per_game, _ => roll_dice()) }
@@ -44,7 +46,6 @@ pub fn start(ring: Ring, rival: Rival?) {
   // If saving the last game's stars has failed so far, this is the last chance.
   keep_stars()
   @saved.set(deal(ring, rival))
-  @fresh_moves.clear()
   @persons_aim = none
   let_dice_settle()
 }
@@ -63,7 +64,7 @@ fn play(slot: Slot) {
   @saved.change(it => it.add_pick(slot, seen))
   if @persons_aim == slot { @persons_aim = none }
   if @current.roll_index() != roll_index { let_dice_settle() }
-  if @current.moves.last() is some(move) { show_move(@current.moves.size, move) }
+  if @current.moves.last() is some(move) { show_move(@current.moves.size - 1, move) }
 }
 
 // This runs at the last pick, and also when the page opens on a finished game.
@@ -83,9 +84,9 @@ action show_move(place: Int, move: Move) {
   overlap if running
 
   sound.play(move.step)
-  @fresh_moves[place] = move
+  @shown_moves[place] = move
   await sleep(2s)
-  @fresh_moves.retain((other, _) => other != place)
+  @shown_moves.retain((other, _) => other != place)
 }
 
 // Without this pause, a double click that brings new dice would take one of them too.
