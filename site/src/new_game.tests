@@ -67,3 +67,11 @@ test "a new game that can't be saved is still the one that's played" {
   take_dice(tab, [0])
   expect tab.texts(css(".picks")) == ["24 picks left", "25 picks left"]
 }
+
+test "on a phone that's held sideways, the first rivals are in sight" {
+  tab = open_game(0, rival: :bobbin)
+  tab.resize(667, 375)
+  tab.click("New game")
+  wait(1s)
+  expect tab.bounding_box(css(".choice", showing: "Bobbin")).y >= tab.bounding_box(css("dialog")).y
+}
