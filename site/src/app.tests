@@ -176,3 +176,16 @@ test "both hoops and all the dice fit the screen, without overlapping" {
     expect not boxes[..i].any(other => box.overlaps(other))
   }
 }
+
+test "on a small screen, every dialog opens with its title in sight" {
+  set_time_limit(120s)
+  (width, height) = each((320, 568), (667, 375))
+  tab = open_game(50)
+  tab.resize(width, height)
+  for tool in ["How to play", "Best stars", "New game"] {
+    tab.click(tool)
+    wait(1s)
+    expect tab.bounding_box(css("dialog h2")).y >= tab.bounding_box(css("dialog")).y >= 0.0
+    tab.press("escape")
+  }
+}
