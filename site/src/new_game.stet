@@ -28,6 +28,7 @@ pub view NewGame(on.close) {
   <dialog.Dialog aria-label="Set up a game" on.close={on.close()}>
     <form on.submit={start()}>
       <h2>"A new game"</h2>
+      // The focus starts here, since a small screen scrolls to wherever it is.
       <fieldset class="opponents">
         <legend>"Play against"</legend>
         for rival in Rival.all {
@@ -35,6 +36,7 @@ pub view NewGame(on.close) {
             name="opponent"
             label={rival.label}
             is_chosen={@chosen_rival == rival}
+            takes_focus={true}
             on.choose={@chosen_rival = rival}
           >
             {describe_rival(rival)}
@@ -44,6 +46,7 @@ pub view NewGame(on.close) {
           name="opponent"
           label="A friend"
           is_chosen={@chosen_rival is none}
+          takes_focus={true}
           on.choose={@chosen_rival = none}
         >
           "Share this screen, as Sun and Moon."
@@ -67,15 +70,29 @@ pub view NewGame(on.close) {
       }
       <footer>
         <button type="button" on.click={on.close()}>"Cancel"</button>
-        <button class="primary" autofocus>"Roll the dice"</button>
+        <button class="primary">"Roll the dice"</button>
       </footer>
     </form>
   </dialog.Dialog>
 }
 
-view Choice(name: HtmlName, label: Str, is_chosen: Bool, on.choose, children: view()) {
+view Choice(
+  name: HtmlName,
+  label: Str,
+  is_chosen: Bool,
+  takes_focus: Bool = false,
+  on.choose,
+  children: view(),
+) {
   <label class="choice">
-    <input type="radio" name={name} aria-label={label} checked={is_chosen} on.change={on.choose()}/>
+    <input
+      type="radio"
+      name={name}
+      aria-label={label}
+      checked={is_chosen}
+      autofocus={is_chosen and takes_focus}
+      on.change={on.choose()}
+    />
     <b>{label}</b>
     <small>children()</small>
   </label>

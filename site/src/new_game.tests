@@ -75,3 +75,15 @@ test "on a phone that's held sideways, the first rivals are in sight" {
   wait(1s)
   expect tab.bounding_box(css(".choice", showing: "Bobbin")).y >= tab.bounding_box(css("dialog")).y
 }
+
+test "Enter starts a game, but not while it's still held from opening the dialog" {
+  tab = open_game(10)
+  tab.focus("New game")
+  tab.key_down("enter")
+  wait(1s)
+  tab.key_repeat("enter")
+  tab.key_up("enter")
+  expect saved_game(tab).picks.size == 10
+  tab.press("enter")
+  expect saved_game(tab).picks.size == 0
+}

@@ -39,7 +39,9 @@ fn roll_dice() -> Roll {
 // Until the first deal is saved, a reload or another tab would deal its own. An empty change saves
 // it, and spares both another tab's game and one that this version can't read.
 task save_first_deal {
-  if @saved.found is none { @saved.change(_ => {}) }
+  if @saved.found is none {
+    @saved.change(_ => {})
+  }
 }
 
 pub fn start(ring: Ring, rival: Rival?) {
