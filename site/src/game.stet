@@ -174,6 +174,12 @@ pub fn Game.leader(self) -> Seat? {
   if lead > 0 { :first } else if lead < 0 { :second } else { none }
 }
 
+pub spec fn Game.has_rolls(self, rolls: Rolls) -> Bool { @rolls == rolls }
+
+pub spec fn Game.has_picks(self, picks: [Slot]) -> Bool {
+  @moves.size == picks.size and every i, move in @moves { move.slot == picks[i] }
+}
+
 // Whether two games are the same so far. Their rolls that are yet to come can be anything.
 pub spec fn Game.differs_only_in_later_rolls(self, other: Game) -> Bool {
   @hoops[0].ring == other.hoops[0].ring and @moves == other.moves and every i in 0..rolls_per_game {

@@ -48,7 +48,14 @@ pub spec fn points_of(stars: [Thread]) -> Int {
   stars.sum(star => star.crossings) + stars.sum(star => star.bonus())
 }
 
-pub fn Hoop.new(ring: Ring) -> Hoop { Hoop { ring, thread: Thread(0) } }
+pub fn Hoop.new(ring: Ring) -> Hoop {
+  // Everyone begins at the top of a bare ring, with no points.
+  claim result.ring == ring and result.thread.start == 0
+  claim result.strands.is_empty() and result.snapped.is_empty()
+  claim result.score() == 0 and result.at_risk() == 0
+
+  Hoop { ring, thread: Thread(0) }
+}
 
 pub fn Hoop.banked_strands(self) -> [Strand] {
   claim result == strands_of(@stars)

@@ -11,15 +11,28 @@ pub Record is Json
 
 pub fn Record.replay(self) -> Game {
   claim every seat: Seat { result.hoop(seat).ring == @ring }
+  claim result.has_rolls(@rolls)
+
+  // Coming back to a game neither loses a pick, changes one nor adds one.
+  claim if are_legal(@picks) { result.has_picks(@picks) }
 
   var game = Game(@ring, @rolls)
-  for slot in @picks {
+  for at, slot in @picks {
     invariant every seat: Seat { game.hoop(seat).ring == @ring }
+    invariant game.has_rolls(@rolls)
+    invariant if are_legal(@picks) { game.has_picks(@picks[..at]) }
 
     _ = game.pick(slot)
   }
 
   game
+}
+
+// There are at most 50 picks, and none takes a die that has gone from its roll.
+spec fn are_legal(picks: [Slot]) -> Bool {
+  picks.size <= 50 and every later in 0..picks.size {
+    every earlier in later - later % 5..later { picks[earlier] != picks[later] }
+  }
 }
 
 // Adds a pick that was chosen while looking at `seen`. If another tab has played since, the pick
