@@ -66,6 +66,9 @@ pub fn Shelf.offer(edit self, star: Keepsake) {
         and every kept in @stars { kept.hoop().score() >= offered.hoop().score() })
   }
 
+  // Nor is a star's place ever given to a copy of another.
+  claim if before.all_distinct(it => it) { @stars.all_distinct(it => it) }
+
   if @stars.has(star) { return }
   @stars.push(star)
   @stars.sort_by(it => -it.hoop().score())
