@@ -11,7 +11,7 @@ import ./session
 import ./sound
 import ./tray { Tray }
 
-// Dice are thrown only to deal a whole game, so no handler or rival can throw one again.
+// Dice are thrown only to deal a whole game, so a rival's choice is never left to chance.
 claim never uses Random except [session.deal]
 
 type Popup = new_game | rules | gallery

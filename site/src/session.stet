@@ -62,6 +62,9 @@ pub fn pick(slot: Slot) {
 }
 
 fn play(slot: Slot) {
+  // No pick throws the dice that are still to come again.
+  claim never uses Random
+
   (seen, roll_index) = (@setup, @current.roll_index())
   @saved.change(it => it.add_pick(slot, seen))
   if @persons_aim == slot { @persons_aim = none }
@@ -101,6 +104,8 @@ action let_dice_settle() {
 task take_rivals_turn {
   run while @is_rivals_turn
   restart on @setup
+
+  claim never uses Random
 
   @rivals_aim = none
   rival = @setup.rival else return
