@@ -14,6 +14,8 @@ import ./tray { Tray }
 // Dice are thrown only to deal a whole game, so a rival's choice is never left to chance.
 claim never uses Random except [session.deal]
 
+with sound.Speaker = sound.BrowserSpeaker {}
+
 type Popup = new_game | rules | gallery
 type Shortcut = take_die(Int) | open(Popup)
 

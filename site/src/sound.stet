@@ -7,18 +7,35 @@ import ./tune { Note, notes_for }
 live preference = storage.slot("sound", true)
 pub live is_on = @preference.value
 
-// A browser allows sound only after a click or a key press, so this is made when a person picks.
-var audio: AudioContext? = none
-
 pub fn toggle() { @preference.set(not @is_on) }
 
+// A browser allows sound only after a click or a key press, so this is called when a person picks.
 pub fn wake() {
-  if @is_on and @audio is none and window.supports("AudioContext") { @audio = AudioContext() }
+  if @is_on { Speaker.wake() }
 }
 
 pub fn play(step: Step) {
-  if @is_on and @audio is some(context) {
-    for note in notes_for(step) { pluck(context, note) }
+  if @is_on { Speaker.play(notes_for(step)) }
+}
+
+// This is a port so that a test can listen.
+pub port Speaker {
+  wake()
+  play(notes: [Note])
+}
+
+var audio: AudioContext? = none
+
+pub data BrowserSpeaker {}
+
+pub BrowserSpeaker is Speaker {
+  fn wake(self) {
+    if sound.audio is none and window.supports("AudioContext") { sound.audio = AudioContext() }
+  }
+
+  fn play(self, notes: [Note]) {
+    context = sound.audio else return
+    for note in notes { pluck(context, note) }
   }
 }
 
