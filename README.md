@@ -15,6 +15,19 @@ It's written in Stet, whose pages are experimental. It has been tried only in Ch
     stet prove          # proves the claims
     stet release        # writes the site to site/dist
 
+## Questions for the owner
+
+- **Should a person always pick first against a rival?** They do. With Tassel in both seats, the
+  second won 52% of 3,000 games and the first 46%. The seats could alternate.
+- **Should a rival's star be kept too?** It can be saved only until the next game begins.
+- **Should a damaged gallery be salvaged?** One star that can't be read hides them all, and the next
+  finished game starts a new gallery. The old text stays in storage as "shelf.unread", but nothing
+  tells the player or offers it back. The page itself never saves such a star.
+- **Should a saved game with an illegal pick be refused?** That pick is skipped, so the later ones go
+  to the other player. The page itself never saves such a pick.
+- **Should a first tap only preview a die?** A tap takes it, so on a touch screen the player goes by
+  its color, its caption and its dotted route.
+
 ## The rules
 
 1. Two players take turns choosing from six shared dice. When one is left, all six are rolled again.
@@ -54,7 +67,8 @@ These hold for every ring and every run of dice, in any call that returns.
   ends alternate around the ring, and never when they share a peg. That doesn't depend on which came
   first, which way they were wound or how the ring is turned.
 - **thread.stet.** A thread is unbroken from its starting peg.
-- **hoop.stet.** No strand is on a ring twice. A thread snaps exactly when it repeats a strand, and
+- **hoop.stet.** Each player begins at the top of a bare ring, with no points.
+  No strand is on a ring twice. A thread snaps exactly when it repeats a strand, and
   otherwise closes exactly when it lands on its start. Every crossing on the ring is counted once,
   as banked if it's between closed threads' strands, and otherwise as at risk. A score changes only
   when a thread closes, by the amount that the preview gave, and never falls. The bonuses are those
@@ -69,18 +83,21 @@ These hold for every ring and every run of dice, in any call that returns.
   you can then do, as far as it looks and never past the roll's fifth pick. Every rival gives your
   reply some weight, and Arachne sees the whole roll. With the game's last pick, a rival banks the
   most that it can. Its choice is the same whatever the later rolls are.
-- **record.stet.** A pick is added only to the very game that it was chosen in.
+- **record.stet.** A pick is added only to the very game that it was chosen in. A saved game
+  comes back with its own ring and dice, and with just its own picks if they're all legal.
 - **keepsake.stet.** A player's star is the ring that they have in the saved game, with the same
   score. Once a new star is offered to the gallery, that has at most eight, with the highest first.
-  A star is dropped only if eight others score at least as much.
+  A star is dropped only if the eight that stay score at least as much, and a gallery whose stars
+  all differ never gets one twice.
 
-The compiler also checks that the page's code draws random numbers only to deal a whole game.
+The compiler also checks that the page's code draws random numbers only to deal a whole game, and
+never while it saves a pick or takes a rival's turn.
 
 ### Where the proofs stop
 
 They're about values, and not about the views or the browser's storage. They don't show that a call
 returns: overflow and indexes are checked at run time wherever they aren't proved safe. What's saved
-is checked as it's read, and gives way to a new game or an empty gallery if it's damaged.
+is checked as it's read, and gives way to a new game or an empty gallery if it can't be read.
 
 ## What's only tested
 
@@ -90,17 +107,19 @@ is checked as it's read, and gives way to a new game or an empty gallery if it's
   ties. Each agrees with a separate, plain model at every pick of eight games on each ring, and in
   generated positions. They close, block and avoid snaps in set positions, and on 13 pegs each beats
   the one before it in most of 400 games.
-- That a saved game is played again with its own dice and picks. That the page asks the rival you
-  chose, shows no later roll, and keeps only people's stars from finished games. That the older of
-  two tied stars stays ahead.
+- That a game is saved from its deal, except that an old save that can't be read is left alone until
+  someone plays. That the page asks the rival you chose, and shows no later roll.
+- That the gallery keeps only people's stars from finished games. If saving them fails, the page
+  tries again when it opens on that game, and before the next one begins. That the older of two tied
+  stars stays ahead.
+- That the dice are fair, over 216,000 throws, and that a move plays no notes after **Mute**.
 - That the hints match the picks that could follow, in ten games on each ring.
 - All else that the page shows and does: figures, drawings and the saved picture, through a whole
   game on each ring; the chart, keys, double clicks, reloads, two tabs, full or damaged storage, and
   the fit on five screens.
 
-The animations were only looked at. The notes for a move are tested, but nobody has listened to them,
-and no test shows that **Mute** silences them. Every number turns up on the dice, but no test shows
-that they're fair.
+The animations were only looked at. The notes for a move are tested, but nobody has listened to them.
+**Mute** lets the last move's notes ring out, which takes up to two seconds.
 
 ## The code
 
