@@ -84,7 +84,7 @@ These hold for every ring and every run of dice, in any call that returns.
   reply some weight, and Arachne sees the whole roll. With the game's last pick, a rival banks the
   most that it can. Its choice is the same whatever the later rolls are.
 - **record.stet.** A pick is added only to the very game that it was chosen in. A saved game
-  comes back with its own ring and dice, and with just its own picks if they're all legal.
+  is played again with its own ring and dice, and with just its own picks if they're all legal.
 - **keepsake.stet.** A player's star is the ring that they have in the saved game, with the same
   score. Once a new star is offered to the gallery, that has at most eight, with the highest first.
   A star is dropped only if the eight that stay score at least as much, and a gallery whose stars
