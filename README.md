@@ -15,19 +15,6 @@ It's written in Stet, whose pages are experimental. It has been tried only in Ch
     stet prove          # proves the claims
     stet release        # writes the site to site/dist
 
-## Questions for the owner
-
-- **Should a person always pick first against a rival?** They do. With Tassel in both seats, the
-  second won 52% of 3,000 games and the first 46%. The seats could alternate.
-- **Should a rival's star be kept too?** It can be saved only until the next game begins.
-- **Should a damaged gallery be salvaged?** One star that can't be read hides them all, and the next
-  finished game starts a new gallery. The old text stays in storage as "shelf.unread", but nothing
-  tells the player or offers it back. The page itself never saves such a star.
-- **Should a saved game with an illegal pick be refused?** That pick is skipped, so the later ones go
-  to the other player. The page itself never saves such a pick.
-- **Should a first tap only preview a die?** A tap takes it, so on a touch screen the player goes by
-  its color, its caption and its dotted route.
-
 ## The rules
 
 1. Two players take turns choosing from six shared dice. When one is left, all six are rolled again.
@@ -42,14 +29,49 @@ It's written in Stet, whose pages are experimental. It has been tried only in Ch
 5. Repeating a strand that's on the ring, in either direction, snaps the thread. It comes off, and
    its points are lost. Stars and banked points are safe.
 6. After a close or a snap, a new thread starts one peg clockwise from where the last one started.
-7. The higher banked score wins, and equal scores tie. A thread that's left open scores nothing.
+7. Each player begins with three nudges. A pick may spend one to take a die as one higher or one
+   lower, never past 1 or 6. The thread does just what it would for that number, and the other dice
+   are unchanged.
+8. A snap on an unnudged die gives its player a nudge back, up to three. A nudged snap gives none.
+9. The higher banked score wins, and equal scores tie. A thread that's left open scores nothing, and
+   nor do leftover nudges.
+
+### The rivals
 
 A rival weighs what a die gains for it against what the dice that it leaves would gain for you.
 Bobbin looks at your reply, but gives it a tenth of the weight. Tassel looks at three picks, counting
-its own, and Arachne to the end of the roll. None of them looks at a later roll.
+its own, and Arachne to the end of the roll, within a second. None of them looks at a later roll.
+They nudge by the same rules, count both players' nudges in every pick that they look at, and show a
+nudge before they take the die.
 
 To a rival, a banked point is worth 10. An open thread's points and bonus are worth 2 each for every
-pick that its player has left, up to 6. Of dice that weigh the same, it takes the first.
+pick that its player has left, up to 6. It counts that bonus by the thread's strands so far. A held
+nudge is worth 10 for each pick that its player has left, up to 60. Of choices that weigh the same,
+it prefers no nudge, then the first die, then −1.
+
+### The page
+
+- Each player's nudges are shown during play. So is "Closes with a 5", whenever some number would
+  close their thread, on the table or not.
+- **−1** and **+1**, or the keys - and + (or =), choose a nudge. The free dice then go by their nudged
+  numbers, for the picker alone, and one that can't go that way can't be taken. Choosing it again, or
+  Escape, cancels. Nothing is spent until a die is taken, and the choice never carries into another
+  turn or game.
+- A nudge button is gold when it would let the picker close.
+- A die says "Blocks" only if the waiting player picks again in this roll, and it's the only free die
+  that they could close with, counting any nudge that they hold.
+- Against a rival, the person always picks first.
+- A tap takes a die, so on a touch screen the player goes by its color, its caption and its route.
+
+### Saving
+
+- Nudges outlast a reload and reach another tab. Games and stars from before there were nudges open
+  with the same rings and scores, and an unfinished game goes on with three nudges each.
+- An illegal saved pick is skipped, and so is one with an illegal nudge. The later picks then go to
+  the other player. The page itself never saves such a pick.
+- A rival's star isn't kept in the gallery. It can be saved only until the next game begins.
+- A damaged gallery isn't salvaged. One star that can't be read hides them all, and the next finished
+  game starts a new gallery. The old text stays in storage as "shelf.unread".
 
 ### Where the brief was silent
 
