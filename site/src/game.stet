@@ -1,5 +1,6 @@
 // The draft: two players take turns choosing from shared rolls, and each winds their own hoop.
 import ./hoop { Hoop, Step, one_more_die, points_of, winding }
+import ./nudge { Nudge, NudgeCount, held_after, most_nudges, taken_as }
 import ./ring { Die, Ring }
 
 pub const dice_per_roll = 6
@@ -22,19 +23,33 @@ pub fn Seat.other(self) -> Seat {
   if self == :first { :second } else { :first }
 }
 
-pub data Move { seat: Seat, slot: Slot, step: Step }
+// A die to take, and which way to nudge it, if at all.
+pub data Pick { slot: Slot, nudge: Nudge? }
 
-pub type Game { rolls: Rolls, hoops: [Hoop; 2], pub readonly moves: List<Move> = [] }
+pub fn Pick.new(slot: Slot, nudge: Nudge? = none) -> Pick { Pick { slot, nudge } }
+
+// The step's die is the number that was wound, after any nudge.
+pub data Move { seat: Seat, pick: Pick, step: Step }
+
+// The number that the die showed before any nudge.
+pub fn Move.rolled(self) -> Int { @step.die - (@pick.nudge?.shift else 0) }
+
+pub type Game {
+  rolls: Rolls,
+  hoops: [Hoop; 2],
+  held: [NudgeCount; 2] = [most_nudges; 2],
+  pub readonly moves: List<Move> = [],
+}
   claim @moves.size <= picks_per_game
   // Nobody picks twice in a row.
   claim every i, move in @moves { Int(move.seat) == i % 2 }
   claim @moves.count(move => move.seat == :first) == (@moves.size + 1) / 2
   claim @moves.count(move => move.seat == :second) == @moves.size / 2
-  // Each move winds the die that was picked, and no die is picked twice.
-  claim every i, move in @moves { move.step.die == @rolls[i / picks_per_roll][move.slot] }
+  // Each move winds the die that was picked, with its nudge, and no die is picked twice.
+  claim every i, move in @moves { move.rolled() == @rolls[i / picks_per_roll][move.pick.slot] }
   claim every later in 0..@moves.size {
     every earlier in later - later % picks_per_roll..later {
-      @moves[earlier].slot != @moves[later].slot
+      @moves[earlier].pick.slot != @moves[later].pick.slot
     }
   }
   // Both hoops have the same ring, and each is just what its player's moves wound.
@@ -44,6 +59,16 @@ pub type Game { rolls: Rolls, hoops: [Hoop; 2], pub readonly moves: List<Move> =
   // Nobody has a point that they didn't bank by closing a thread, or lacks one that they did.
   claim points_of(@hoops[0].stars) == @moves.sum(move => banked_by(move, :first))
   claim points_of(@hoops[1].stars) == @moves.sum(move => banked_by(move, :second))
+  // Each player holds just the nudges that their own moves have left them.
+  claim @held[0] == nudges_left(@moves, :first) and @held[1] == nudges_left(@moves, :second)
+
+spec fn nudges_left(moves: [Move], seat: Seat) -> Int {
+  last = moves.last() else return 3
+  had = nudges_left(moves[..moves.size - 1], seat)
+  if last.seat != seat { return had }
+  if last.pick.nudge is not none { return had - 1 }
+  if last.step.outcome is :snaps(_) and had < 3 { had + 1 } else { had }
+}
 
 spec fn banked_by(move: Move, seat: Seat) -> Int {
   if move.seat == seat { move.step.outcome.banked() } else { 0 }
@@ -56,7 +81,7 @@ pub spec fn dice_of(moves: [Move], seat: Seat) -> [Die] {
 
 pub fn Game.new(ring: Ring, take rolls: Rolls) -> Game {
   claim result.rolls == rolls and result.moves.is_empty()
-  claim every seat: Seat { result.hoop(seat).ring == ring }
+  claim every seat: Seat { result.hoop(seat).ring == ring and result.nudges(seat) == 3 }
 
   Game { rolls, hoops: [Hoop(ring), Hoop(ring)] }
 }
@@ -65,6 +90,12 @@ pub fn Game.hoop(self, seat: Seat) -> read Hoop {
   claim identical(result, winding(dice_of(@moves, seat), result.ring))
 
   @hoops[Int(seat)]
+}
+
+pub fn Game.nudges(self, seat: Seat) -> NudgeCount {
+  claim 0 <= result <= 3
+
+  @held[Int(seat)]
 }
 
 pub fn Game.picks_left(self) -> Int { picks_per_game - @moves.size }
@@ -97,20 +128,20 @@ pub fn Game.roll(self) -> Roll { @rolls[@roll_index()] }
 
 // The move that took this die from the roll that's on the table.
 pub fn Game.move_that_took(self, slot: Slot) -> Move? {
-  @moves[@roll_index() * picks_per_roll..].first_where(move => move.slot == slot)
+  @moves[@roll_index() * picks_per_roll..].first_where(move => move.pick.slot == slot)
 }
 
-pub fn Game.can_pick(self, slot: Slot) -> Bool {
-  // Until the game ends, every die can be taken that hasn't been since the dice were last rolled.
+pub fn Game.is_free(self, slot: Slot) -> Bool {
+  // Until the game ends, every die is free that hasn't been taken since the dice were last rolled.
   claim result
     == (@moves.size < 50
-      and every i in @moves.size - @moves.size % 5..@moves.size { @moves[i].slot != slot })
+      and every i in @moves.size - @moves.size % 5..@moves.size { @moves[i].pick.slot != slot })
 
   not @is_over() and @move_that_took(slot) is none
 }
 
 pub fn Game.free_slots(self) -> List<Slot> {
-  claim every slot: Slot { result.has(slot) == @can_pick(slot) }
+  claim every slot: Slot { result.has(slot) == @is_free(slot) }
 
   // So a game can't get stuck, and even a roll's last pick has two dice to choose from.
   claim result.size == if @is_over() { 0 } else { 6 - @moves.size % 5 }
@@ -121,42 +152,71 @@ pub fn Game.free_slots(self) -> List<Slot> {
     invariant slots.size == if @is_over() { 0 } else { slot - taken_below(taken, slot) }
 
     proof taken_at_most_once(taken, slot)
-    if @can_pick(slot) { slots.push(slot) }
+    if @is_free(slot) { slots.push(slot) }
   }
 
   slots
 }
 
-// What this die would do for the player whose turn it is.
-pub fn Game.preview(self, slot: Slot) -> Step? {
-  if not @can_pick(slot) { return none }
-  @hoop(try @turn()).preview(@roll()[slot])
+// The number that this pick would wind for the player whose turn it is, if they can make it.
+pub fn Game.number(self, pick: Pick) -> Die? {
+  if not @is_free(pick.slot) { return none }
+  taken_as(@roll()[pick.slot], pick.nudge, @nudges(try @turn()))
 }
 
-// Takes a die for the player whose turn it is. Returns false if it can't be taken.
-pub fn Game.pick(edit self, slot: Slot) -> Bool {
+pub fn Game.can_pick(self, pick: Pick) -> Bool {
+  // Any free die can be taken as it is. A nudge has to be held, and can't go past 1 or 6.
+  claim result
+    == (@is_free(pick.slot) and @turn() is some(seat) and match pick.nudge {
+      none => true
+      some(:down) => @nudges(seat) > 0 and @roll()[pick.slot] != 1
+      some(:up) => @nudges(seat) > 0 and @roll()[pick.slot] != 6
+    })
+
+  @number(pick) is not none
+}
+
+// What this pick would do for the player whose turn it is.
+pub fn Game.preview(self, pick: Pick) -> Step? { @hoop(try @turn()).preview(try @number(pick)) }
+
+// Takes a die for the player whose turn it is. Returns false if it can't be taken that way.
+pub fn Game.pick(edit self, pick: Pick) -> Bool {
   spec before = old self
-  claim result == before.can_pick(slot)
+  claim result == before.can_pick(pick)
   claim if not result { identical(self, before) }
   claim @rolls == before.rolls
 
-  // Just the dice that can be taken have a preview. A die does what its preview said, and the other
-  // player's hoop isn't touched.
-  claim result == (before.preview(slot) is not none)
+  // Just the picks that can be made have a preview. A pick does what its preview said, and the
+  // other player's hoop isn't touched.
+  claim result == (before.preview(pick) is not none)
   claim if result {
     before.turn() is some(seat)
-      and before.preview(slot) is some(step)
-      and step.die == before.roll()[slot]
-      and @moves == before.moves + [Move { seat, slot, step }]
+      and before.preview(pick) is some(step)
+      and step.die == taken_as(before.roll()[pick.slot], pick.nudge, before.nudges(seat))
+      and @moves == before.moves + [Move { seat, pick, step }]
       and identical(@hoop(seat), before.hoop(seat).after(step.die))
       and identical(@hoop(seat.other()), before.hoop(seat.other()))
   }
 
+  // Only a player's own nudged pick or unnudged snap changes how many nudges they hold.
+  claim every seat: Seat {
+    had = before.nudges(seat)
+    if not result or before.turn() != seat {
+      @nudges(seat) == had
+    } else if pick.nudge is not none {
+      @nudges(seat) == had - 1
+    } else if before.preview(pick)?.outcome is some(:snaps(_)) {
+      @nudges(seat) == min(had + 1, 3)
+    } else {
+      @nudges(seat) == had
+    }
+  }
+
   seat = @turn() else return false
-  if not @can_pick(slot) { return false }
-  die = @roll()[slot]
+  die = @number(pick) else return false
   step = @hoops[Int(seat)].wind(die)
-  @moves.push(Move { seat, slot, step })
+  @held[Int(seat)] = held_after(@held[Int(seat)], pick.nudge, step.outcome)
+  @moves.push(Move { seat, pick, step })
   prove dice_of(@moves, seat) == dice_of(before.moves, seat) + [die]
   prove dice_of(@moves, seat.other()) == dice_of(before.moves, seat.other())
   prove identical(@hoops[Int(seat)], before.hoops[Int(seat)].after(die))
@@ -177,7 +237,7 @@ pub fn Game.leader(self) -> Seat? {
 pub spec fn Game.has_rolls(self, rolls: Rolls) -> Bool { @rolls == rolls }
 
 pub spec fn Game.has_picks(self, picks: [Slot]) -> Bool {
-  @moves.size == picks.size and every i, move in @moves { move.slot == picks[i] }
+  @moves.size == picks.size and every i, move in @moves { move.pick.slot == picks[i] }
 }
 
 // Whether two games are the same so far. Their rolls that are yet to come can be anything.
@@ -188,15 +248,17 @@ pub spec fn Game.differs_only_in_later_rolls(self, other: Game) -> Bool {
 }
 
 // How many of these moves took a die from the left of this place.
-spec fn taken_below(moves: [Move], place: Int) -> Int { moves.count(move => move.slot < place) }
+spec fn taken_below(moves: [Move], place: Int) -> Int {
+  moves.count(move => move.pick.slot < place)
+}
 
 proof fn taken_at_most_once(moves: [Move], slot: Slot) {
   require every later in 0..moves.size {
-    every earlier in 0..later { moves[earlier].slot != moves[later].slot }
+    every earlier in 0..later { moves[earlier].pick.slot != moves[later].pick.slot }
   }
 
   claim taken_below(moves, slot + 1)
-    == taken_below(moves, slot) + if moves.any(move => move.slot == slot) { 1 } else { 0 }
+    == taken_below(moves, slot) + if moves.any(move => move.pick.slot == slot) { 1 } else { 0 }
 
   if not moves.is_empty() { taken_at_most_once(moves[..moves.size - 1], slot) }
 }

@@ -1,5 +1,5 @@
 import random
-import ./game { Game, Roll, Rolls, dice_per_roll, picks_per_roll, rolls_per_game }
+import ./game { Game, Pick, Roll, Rolls, dice_per_roll, picks_per_roll, rolls_per_game }
 import ./record { Record }
 import ./ring { Ring }
 import ./rival { Rival }
@@ -23,7 +23,7 @@ pub fn seeded_rolls(seed: Int) -> Rolls {
 // Plays this many picks, taking each roll's dice from left to right.
 pub fn played(opening: [Roll], picks: Int) -> Game {
   var game = Game(:classic, rolls_from(opening))
-  for i in 0..picks { _ = game.pick(i % picks_per_roll) }
+  for i in 0..picks { _ = game.pick(Pick(i % picks_per_roll)) }
   game
 }
 
@@ -32,7 +32,7 @@ pub fn seeded_record(ring: Ring, seed: Int) -> Record {
   var record = Record { ring, rival: none, rolls: seeded_rolls(seed) }
   var game = Game(ring, record.rolls)
   while Rival.tassel.choose(game) is some(slot) {
-    _ = game.pick(slot)
+    _ = game.pick(Pick(slot))
     record.picks.push(slot)
   }
 

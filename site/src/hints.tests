@@ -1,13 +1,14 @@
 // Compares the hints with what happens when the dice are really taken.
+import ./game { Pick }
 import ./helpers { seeded_record }
 import ./ring { Ring }
 
 // What the waiting player could do in this roll, if this die were taken first.
 fn replies_to(game: Game, slot: Slot) -> List<Step> {
   var next = copy game
-  _ = next.pick(slot)
+  _ = next.pick(Pick(slot))
   if next.roll_index() != game.roll_index() { return [] }
-  next.free_slots().filter_map(reply => next.preview(reply))
+  next.free_slots().filter_map(reply => next.preview(Pick(reply)))
 }
 
 fn most_banked(steps: [Step]) -> Int? {
@@ -24,7 +25,7 @@ fn positions(ring: Ring) -> List<Game> {
     var game = Game(ring, record.rolls)
     for slot in record.picks {
       games.push(game)
-      _ = game.pick(slot)
+      _ = game.pick(Pick(slot))
     }
   }
 
@@ -49,7 +50,7 @@ test "each player is shown every move that they could make next in this roll, on
   for game in positions(each(Ring.all)) {
     for seat in Seat.all {
       possible = if game.turn() == seat {
-        game.free_slots().filter_map(slot => game.preview(slot))
+        game.free_slots().filter_map(slot => game.preview(Pick(slot)))
       } else {
         game.free_slots().flat_map(slot => replies_to(game, slot))
       }
@@ -58,7 +59,7 @@ test "each player is shown every move that they could make next in this roll, on
       expect possible.all(step => shown.count(option => option.step == step) == 1)
       for option in shown {
         expect possible.has(option.step)
-        expect game.can_pick(option.slot) and game.roll()[option.slot] == option.step.die
+        expect game.can_pick(Pick(option.slot)) and game.roll()[option.slot] == option.step.die
       }
     }
   }

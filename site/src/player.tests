@@ -1,7 +1,7 @@
 // Plays whole games on the page, and reads the screen back after every pick. The rules and the
 // geometry have their own checks, so here they say what the screen should have.
 import test_tabs { BrowserTab, css }
-import ./game { Game, Slot }
+import ./game { Game, Pick, Slot }
 import ./geometry { path_along, peg_point }
 import ./helpers { seeded_record }
 import ./pages { open_record, take_dice }
@@ -30,7 +30,7 @@ fn expect_side(tab: BrowserTab, game: Game, seat: Seat) {
 }
 
 fn expect_aim(tab: BrowserTab, game: Game, ring: Ring, slot: Slot) {
-  step = game.preview(slot) else panic("the die can't be taken")
+  step = game.preview(Pick(slot)) else panic("the die can't be taken")
   color = match step.outcome {
     :winds => "winds"
     :closes(_, _) => "closes"
@@ -55,7 +55,7 @@ test "the page shows the game as it stands after every pick, on every ring" {
     tab.hover(css("#die-{slot}"))
     expect_aim(tab, game, ring, slot)
     take_dice(tab, [slot])
-    _ = game.pick(slot)
+    _ = game.pick(Pick(slot))
     for seat in Seat.all { expect_side(tab, game, seat) }
   }
 

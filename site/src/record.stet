@@ -1,7 +1,7 @@
 // What's saved of a game: its setup, its dice and the picks so far. No score is saved. A game is
 // always rebuilt by playing its picks, so a saved one obeys the same rules as any other.
 import json { Json }
-import ./game { Game, Rolls, Seat, Slot }
+import ./game { Game, Pick, Rolls, Seat, Slot }
 import ./ring { Ring }
 import ./rival { Rival }
 
@@ -22,7 +22,7 @@ pub fn Record.replay(self) -> Game {
     invariant game.has_rolls(@rolls)
     invariant if are_legal(@picks) { game.has_picks(@picks[..at]) }
 
-    _ = game.pick(slot)
+    _ = game.pick(Pick(slot))
   }
 
   game

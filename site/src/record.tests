@@ -5,7 +5,7 @@ fn record_with(picks: [Slot]) -> Record {
 }
 
 test "a saved pick that breaks the rules is ignored" {
-  expect record_with([2, 2, 3]).replay().moves.map(move => move.slot) == [2, 3]
+  expect record_with([2, 2, 3]).replay().moves.map(move => move.pick.slot) == [2, 3]
 }
 
 test "when two tabs pick for the same turn, only the first counts" {

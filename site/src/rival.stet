@@ -1,7 +1,7 @@
 // The computer's players. Each weighs what a die gains for it against what the dice that it leaves
 // would gain for its opponent. None of them sees past the roll that's on the table.
 import json { Json }
-import ./game { Game, Seat, Slot, dice_per_roll, picks_per_roll }
+import ./game { Game, Pick, Seat, Slot, dice_per_roll, picks_per_roll }
 import ./hoop { Hoop, points_of }
 import ./ring { Die }
 import ./weighing { Choice, best_lead_is_greatest, choice_in, value }
@@ -34,7 +34,7 @@ spec fn Position.choice(self) -> Choice {
 
 pub fn Rival.choose(self, game: Game) -> Slot? {
   claim (result is none) == game.free_slots().is_empty()
-  claim if result is some(slot) { game.can_pick(slot) }
+  claim if result is some(slot) { game.can_pick(Pick(slot)) }
 
   // No other die weighs more.
   claim if result is some(chosen) and game.turn() is some(seat) {

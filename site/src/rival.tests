@@ -70,7 +70,7 @@ fn wins_in_400(rival: Rival, opponent: Rival) -> Int {
     for seat in Seat.all {
       var game = Game(:classic, seeded_rolls(seed))
       while (if game.turn() == seat { rival } else { opponent }).choose(game) is some(slot) {
-        _ = game.pick(slot)
+        _ = game.pick(Pick(slot))
       }
 
       if game.leader() == seat { wins += 1 }

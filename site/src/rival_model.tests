@@ -2,7 +2,7 @@
 // line of play on a copy of the real game, so it never works out for itself whose turn it is, how
 // many picks they have, or where the roll ends. Its numbers are its own, and not the rivals' table.
 import random
-import ./game { Game, Rolls, Seat, Slot }
+import ./game { Game, Pick, Rolls, Seat, Slot }
 import ./helpers { seeded_rolls }
 import ./ring { Ring }
 import ./rival { Rival }
@@ -17,7 +17,7 @@ fn value(game: Game, seat: Seat) -> Int {
 fn try_pick(game: Game, slot: Slot, more_picks: Int) -> (Int, Int) {
   seat = game.turn() else panic("the game is over")
   var next = copy game
-  _ = next.pick(slot)
+  _ = next.pick(Pick(slot))
   gain = value(next, seat) - value(game, seat)
   if more_picks == 0 or next.roll_index() != game.roll_index() { return (gain, 0) }
 
@@ -46,7 +46,7 @@ test "each rival agrees with the model at every pick of whole games, on every ri
     var game = Game(ring, seeded_rolls(seed))
     while rival.choose(game) is some(slot) {
       expect model_choice(rival, game) == slot
-      _ = game.pick(slot)
+      _ = game.pick(Pick(slot))
     }
 
     expect game.moves.size == 50
@@ -63,6 +63,6 @@ test "a rival agrees with the model after careless play" (
   seed: u16,
 ) {
   var game = Game(ring, rolls), rng = random.new(seed)
-  while game.moves.size < picks { _ = game.pick(rng.below(6)) }
+  while game.moves.size < picks { _ = game.pick(Pick(rng.below(6))) }
   expect rival.choose(game) == model_choice(rival, game)
 }

@@ -1,7 +1,7 @@
 // The game that's being played. It's kept in the browser, so it outlasts a reload.
 import storage
 import ./best_stars
-import ./game { Move, Roll, Slot, dice_per_roll, rolls_per_game }
+import ./game { Move, Pick, Roll, Slot, dice_per_roll, rolls_per_game }
 import ./keepsake { Keepsake }
 import ./record { Record }
 import ./ring { Ring }
@@ -19,7 +19,7 @@ pub live is_rivals_turn = @setup.rival is not none and @current.turn() == :secon
 var persons_aim: Slot? = none
 var rivals_aim: Slot? = none
 pub live aimed_slot = if @is_rivals_turn { @rivals_aim } else { @persons_aim }
-pub live aimed_step = if @aimed_slot is some(slot) { @current.preview(slot) } else { none }
+pub live aimed_step = if @aimed_slot is some(slot) { @current.preview(Pick(slot)) } else { none }
 
 // The moves that are still being animated, by their place in the game. Any tab can replace the
 // game, and its moves then go with it.
@@ -56,7 +56,7 @@ pub fn aim(slot: Slot?) { @persons_aim = slot }
 
 // Takes a die for a person, if it's theirs to take.
 pub fn pick(slot: Slot) {
-  if @is_rivals_turn or let_dice_settle.running or not @current.can_pick(slot) { return }
+  if @is_rivals_turn or let_dice_settle.running or not @current.can_pick(Pick(slot)) { return }
   sound.wake()
   play(slot)
 }

@@ -2,7 +2,7 @@
 import ./commentary { Commentary }
 import ./die_face { DieFace }
 import ./dyes { tone }
-import ./game { Slot, dice_per_roll, rolls_per_game }
+import ./game { Pick, Slot, dice_per_roll, rolls_per_game }
 import ./hints
 import ./session
 import ./words
@@ -26,7 +26,7 @@ pub view Tray() {
 view DieButton(slot: Slot) {
   live die = session.current.roll()[slot]
   live taker = session.current.move_that_took(slot).map(move => session.setup.name(move.seat))
-  live step = session.current.preview(slot)
+  live step = session.current.preview(Pick(slot))
 
   <button
     id="die-{slot}"
