@@ -1,5 +1,6 @@
 import json
 import test_tabs { css, open_tab, wait }
+import ./game { Pick }
 import ./pages { open_game, saved_game }
 import ./record { Record }
 
@@ -39,9 +40,9 @@ test "whatever another tab saves, a flourish stays just if its move is still in 
   tab.click(css("#die-3"))
   game = saved_game(tab)
   (saved, has_move) = each(
-    (Record { ..game, picks: game.picks + [4] }, true),
+    (Record { ..game, picks: game.picks + [Pick(4)] }, true),
     (Record { ..game, picks: game.picks[..8] }, false),
-    (Record { ..game, picks: game.picks[..8] + [4] }, false),
+    (Record { ..game, picks: game.picks[..8] + [Pick(4)] }, false),
     (Record { ..game, ring: :tight }, false),
   )
   tab.store(:local, "game", json.encode(saved))

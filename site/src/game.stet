@@ -1,4 +1,5 @@
 // The draft: two players take turns choosing from shared rolls, and each winds their own hoop.
+import json { Json }
 import ./hoop { Hoop, Step, one_more_die, points_of, winding }
 import ./nudge { Nudge, NudgeCount, held_after, most_nudges, taken_as }
 import ./ring { Die, Ring }
@@ -25,6 +26,7 @@ pub fn Seat.other(self) -> Seat {
 
 // A die to take, and which way to nudge it, if at all.
 pub data Pick { slot: Slot, nudge: Nudge? }
+pub Pick is Json
 
 pub fn Pick.new(slot: Slot, nudge: Nudge? = none) -> Pick { Pick { slot, nudge } }
 
@@ -236,8 +238,8 @@ pub fn Game.leader(self) -> Seat? {
 
 pub spec fn Game.has_rolls(self, rolls: Rolls) -> Bool { @rolls == rolls }
 
-pub spec fn Game.has_picks(self, picks: [Slot]) -> Bool {
-  @moves.size == picks.size and every i, move in @moves { move.pick.slot == picks[i] }
+pub spec fn Game.has_picks(self, picks: [Pick]) -> Bool {
+  @moves.size == picks.size and every i, move in @moves { move.pick == picks[i] }
 }
 
 // Whether two games are the same so far. Their rolls that are yet to come can be anything.

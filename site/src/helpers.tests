@@ -33,7 +33,7 @@ pub fn seeded_record(ring: Ring, seed: Int) -> Record {
   var game = Game(ring, record.rolls)
   while Rival.tassel.choose(game) is some(slot) {
     _ = game.pick(Pick(slot))
-    record.picks.push(slot)
+    record.picks.push(Pick(slot))
   }
 
   record

@@ -23,9 +23,9 @@ fn positions(ring: Ring) -> List<Game> {
   for seed in 0..10 {
     record = seeded_record(ring, seed)
     var game = Game(ring, record.rolls)
-    for slot in record.picks {
+    for pick in record.picks {
       games.push(game)
-      _ = game.pick(Pick(slot))
+      _ = game.pick(pick)
     }
   }
 

@@ -1,4 +1,5 @@
 // Nudges, which a player spends to take a die as one higher or one lower.
+import json { Json }
 import ./hoop { Outcome }
 import ./ring { Die }
 
@@ -10,6 +11,8 @@ pub table Nudge | shift: Int | label: Str {
   down          | -1         | "−1"
   up            | 1          | "+1"
 }
+
+pub Nudge is Json
 
 // The number that a die is taken as, or none if a player who holds this many can't nudge it so.
 pub fn taken_as(die: Die, nudge: Nudge?, held: NudgeCount) -> Die? {

@@ -1,7 +1,7 @@
 // Helpers for the page tests.
 import json
 import test_tabs { BrowserTab, css, open_blank_tab, wait }
-import ./game { Roll, picks_per_roll }
+import ./game { Pick, Roll, picks_per_roll }
 import ./helpers { rolls_from }
 import ./record { Record }
 import ./rival { Rival }
@@ -13,7 +13,7 @@ pub const opening: List<Roll> = [[4, 4, 4, 4, 4, 1], [6, 4, 5, 5, 1, 2], [6, 1, 
 // Opens a saved game in which this many dice have been taken, from left to right.
 pub fn open_game(picks: Int, rolls: [Roll] = opening, rival: Rival? = none) -> BrowserTab {
   var record = Record { ring: :classic, rival, rolls: rolls_from(rolls) }
-  for i in 0..picks { record.picks.push(i % picks_per_roll) }
+  for i in 0..picks { record.picks.push(Pick(i % picks_per_roll)) }
   open_record(record)
 }
 

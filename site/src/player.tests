@@ -51,11 +51,12 @@ test "the page shows the game as it stands after every pick, on every ring" {
   var record = seeded_record(ring, 1), game = Game(ring, record.rolls)
   picks = replace(edit record.picks, [])
   tab = open_record(record)
-  for slot in picks {
+  for pick in picks {
+    slot = pick.slot
     tab.hover(css("#die-{slot}"))
     expect_aim(tab, game, ring, slot)
     take_dice(tab, [slot])
-    _ = game.pick(Pick(slot))
+    _ = game.pick(pick)
     for seat in Seat.all { expect_side(tab, game, seat) }
   }
 

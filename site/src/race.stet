@@ -1,6 +1,6 @@
 // A chart of the whole game. A solid line is what a player had banked after each pick, and the
 // shading above it is what they had at risk.
-import ./game { Game, Pick, Seat, picks_per_game }
+import ./game { Game, Seat, picks_per_game }
 import ./record { Record }
 
 const pick_width = 5
@@ -11,8 +11,8 @@ data Standing { banked: Int, with_risk: Int }
 
 fn standings(record: Record, seat: Seat) -> List<Standing> {
   var game = Game(record.ring, record.rolls), found = List<Standing>()
-  for slot in record.picks {
-    if not game.pick(Pick(slot)) { continue }
+  for pick in record.picks {
+    if not game.pick(pick) { continue }
     hoop = game.hoop(seat)
     found.push(Standing { banked: hoop.score(), with_risk: hoop.score() + hoop.at_risk() })
   }

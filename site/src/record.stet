@@ -6,8 +6,24 @@ import ./ring { Ring }
 import ./rival { Rival }
 
 // With no rival, two people share the screen.
-pub data Record { ring: Ring, rival: Rival?, rolls: Rolls, picks: List<Slot> = [] }
-pub Record is Json
+pub data Record { ring: Ring, rival: Rival?, rolls: Rolls, picks: List<Pick> = [] }
+
+pub Record is Json {
+  is_saved = true
+  version = 2
+  fn upgrade(take old: RecordV1) -> Record {
+    Record {
+      ring: old.ring,
+      rival: old.rival,
+      rolls: old.rolls,
+      picks: old.picks.map(slot => Pick(slot)),
+    }
+  }
+}
+
+// A game that was saved before there were nudges.
+data RecordV1 { ring: Ring, rival: Rival?, rolls: Rolls, picks: List<Slot> = [] }
+pub RecordV1 is Json
 
 pub fn Record.replay(self) -> Game {
   claim every seat: Seat { result.hoop(seat).ring == @ring }
@@ -17,34 +33,34 @@ pub fn Record.replay(self) -> Game {
   claim if are_legal(@picks) { result.has_picks(@picks) }
 
   var game = Game(@ring, @rolls)
-  for at, slot in @picks {
+  for at, pick in @picks {
     invariant every seat: Seat { game.hoop(seat).ring == @ring }
     invariant game.has_rolls(@rolls)
     invariant if are_legal(@picks) { game.has_picks(@picks[..at]) }
 
-    _ = game.pick(Pick(slot))
+    _ = game.pick(pick)
   }
 
   game
 }
 
 // There are at most 50 picks, and none takes a die that has gone from its roll.
-spec fn are_legal(picks: [Slot]) -> Bool {
+spec fn are_legal(picks: [Pick]) -> Bool {
   picks.size <= 50 and every later in 0..picks.size {
-    every earlier in later - later % 5..later { picks[earlier] != picks[later] }
+    every earlier in later - later % 5..later { picks[earlier].slot != picks[later].slot }
   }
 }
 
 // Adds a pick that was chosen while looking at `seen`. If another tab has played since, the pick
 // would go to the wrong player or the wrong game, so it's dropped.
-pub fn Record.add_pick(edit self, slot: Slot, seen: Record) {
+pub fn Record.add_pick(edit self, pick: Pick, seen: Record) {
   claim if old self == seen {
-    self == Record { ..seen, picks: @picks } and @picks == seen.picks + [slot]
+    self == Record { ..seen, picks: @picks } and @picks == seen.picks + [pick]
   } else {
     self == old self
   }
 
-  if self == seen { @picks.push(slot) }
+  if self == seen { @picks.push(pick) }
 }
 
 pub fn Record.name(self, seat: Seat) -> Text {

@@ -1,5 +1,5 @@
 import test_tabs { css }
-import ./game { Roll }
+import ./game { Pick, Roll }
 import ./pages { open_game, open_record, points, saved_game, take_dice, whole_game }
 
 with test_tabs
@@ -46,7 +46,7 @@ test "the chart has room for points that were never banked" {
 
 test "the chart leaves out a saved pick that breaks the rules" {
   var record = saved_game(open_game(50, rolls: whole_game))
-  record.picks.insert(1, 0)
+  record.picks.insert(1, each(Pick(0), Pick(5, nudge: :down)))
   expect open_record(record).attribute(css(".seat-first .kept"), "d") == "M0,100 H40 V45 H250"
 }
 

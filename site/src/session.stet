@@ -66,7 +66,7 @@ fn play(slot: Slot) {
   claim never uses Random
 
   (seen, roll_index) = (@setup, @current.roll_index())
-  @saved.change(it => it.add_pick(slot, seen))
+  @saved.change(it => it.add_pick(Pick(slot), seen))
   if @persons_aim == slot { @persons_aim = none }
   if @current.roll_index() != roll_index { let_dice_settle() }
   if @current.moves.last() is some(move) { show_move(@current.moves.size - 1, move) }

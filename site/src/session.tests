@@ -69,9 +69,14 @@ test "two tabs share one game, and the rival picks once between them" {
 
 test "a pick is dropped if another tab has just taken that turn" {
   tab = open_game(0)
-  tab.store(:local, "game", json.encode(Record { ..saved_game(tab), picks: [5] }), is_heard: false)
+  tab.store(
+    :local,
+    "game",
+    json.encode(Record { ..saved_game(tab), picks: [Pick(5)] }),
+    is_heard: false,
+  )
   tab.click(css("#die-0"))
-  expect saved_game(tab).picks == [5]
+  expect saved_game(tab).picks == [Pick(5)]
   expect tab.texts(css(".moves p")) == ["Sun took a 1."]
 }
 
@@ -82,13 +87,13 @@ test "a rival chooses again if another tab changes the game while it aims" {
   other_game = Record { ..saved_game(tab), rolls: rolls_from([[3, 1, 3, 2, 2, 4]]) }
   tab.store(:local, "game", json.encode(other_game))
   wait(5s)
-  expect saved_game(tab).picks == [0, 1, 2, 5]
+  expect saved_game(tab).picks == [Pick(0), Pick(1), Pick(2), Pick(5)]
 }
 
 test "a click on a die that's gone saves nothing" {
   tab = open_game(1)
   tab.fire_event(css("#die-0"), "click")
-  expect saved_game(tab).picks == [0]
+  expect saved_game(tab).picks == [Pick(0)]
 }
 
 test "a double click on a roll's last pick takes nothing from the next roll" {
