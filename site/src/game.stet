@@ -178,6 +178,15 @@ pub fn Game.can_pick(self, pick: Pick) -> Bool {
   @number(pick) is not none
 }
 
+// The unnudged picks come first, and then the nudged ones by die, with −1 before +1.
+pub fn Game.legal_picks(self) -> List<Pick> {
+  claim every pick: Pick { result.has(pick) == @can_pick(pick) }
+
+  slots = @free_slots()
+  nudged = slots.flat_map(slot => [Pick(slot, nudge: :down), Pick(slot, nudge: :up)])
+  slots.map(slot => Pick(slot)) + nudged.filter(pick => @can_pick(pick))
+}
+
 // What this pick would do for the player whose turn it is.
 pub fn Game.preview(self, pick: Pick) -> Step? { @hoop(try @turn()).preview(try @number(pick)) }
 

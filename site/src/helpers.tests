@@ -1,7 +1,7 @@
 import random
 import ./game { Game, Pick, Roll, Rolls, dice_per_roll, picks_per_roll, rolls_per_game }
 import ./record { Record }
-import ./ring { Ring }
+import ./ring { Die, Ring }
 import ./rival { Rival }
 
 // A game's rolls that begin with these, and then repeat the last of them.
@@ -27,13 +27,27 @@ pub fn played(opening: [Roll], picks: Int) -> Game {
   game
 }
 
-// A finished game between two friends, who both play as Tassel would, and so close some stars.
+// A game between friends who have wound these numbers, in which the next dice are `free`, and any
+// after those are 1s. The picks at the places in `nudged` were nudged up to their numbers.
+pub fn drafted(first: [Die], second: [Die], free: [Die], nudged: [Int] = []) -> Record {
+  var rolls = List.filled(rolls_per_game, Roll([1; dice_per_roll])), picks = List<Pick>()
+  for i in 0..first.size + second.size {
+    (number, slot) = (if i % 2 == 0 { first[i / 2] } else { second[i / 2] }, i % picks_per_roll)
+    rolls[i / picks_per_roll][slot] = if nudged.has(i) { number - 1 } else { number }
+    picks.push(if nudged.has(i) { Pick(slot, nudge: :up) } else { Pick(slot) })
+  }
+
+  for i, die in free { rolls[picks.size / picks_per_roll][picks.size % picks_per_roll + i] = die }
+  Record { ring: :classic, rival: none, rolls, picks }
+}
+
+// A finished game between two friends, who both play as Tassel would, and so nudge dice and close stars.
 pub fn seeded_record(ring: Ring, seed: Int) -> Record {
   var record = Record { ring, rival: none, rolls: seeded_rolls(seed) }
   var game = Game(ring, record.rolls)
-  while Rival.tassel.choose(game) is some(slot) {
-    _ = game.pick(Pick(slot))
-    record.picks.push(Pick(slot))
+  while Rival.tassel.choose(game) is some(pick) {
+    _ = game.pick(pick)
+    record.picks.push(pick)
   }
 
   record

@@ -1,5 +1,6 @@
 // Plays whole games on the page, and reads the screen back after every pick. The rules and the
 // geometry have their own checks, so here they say what the screen should have.
+import json
 import test_tabs { BrowserTab, css }
 import ./game { Game, Pick, Slot }
 import ./geometry { path_along, peg_point }
@@ -55,7 +56,15 @@ test "the page shows the game as it stands after every pick, on every ring" {
     slot = pick.slot
     tab.hover(css("#die-{slot}"))
     expect_aim(tab, game, ring, slot)
-    take_dice(tab, [slot])
+    record.picks.push(pick)
+
+    // A person can't nudge yet, so a nudged pick comes as if from another tab.
+    if pick.nudge is none {
+      take_dice(tab, [slot])
+    } else {
+      tab.store(:local, "game", json.encode(record))
+    }
+
     _ = game.pick(pick)
     for seat in Seat.all { expect_side(tab, game, seat) }
   }

@@ -1,10 +1,11 @@
-// The computer's players. Each weighs what a die gains for it against what the dice that it leaves
+// The computer's players. Each weighs what a pick gains for it against what the dice that it leaves
 // would gain for its opponent. None of them sees past the roll that's on the table.
 import json { Json }
-import ./game { Game, Pick, Seat, Slot, dice_per_roll, picks_per_roll }
+import ./game { Game, Pick, Seat, dice_per_roll, picks_per_roll }
 import ./hoop { Hoop, points_of }
+import ./nudge { Nudge, NudgeCount, Play, held_after, taken_as }
 import ./ring { Die }
-import ./weighing { Choice, best_lead_is_greatest, choice_in, value }
+import ./weighing { Choice, Holding, best_lead_is_greatest, choice_in, value }
 
 // `foresight` is how many picks a rival looks at, counting its own. `wariness` is how much the
 // opponent's gain counts against its own, as a percentage.
@@ -20,8 +21,12 @@ pub Rival is Json
 claim every rival: Rival { rival.foresight >= 2 and rival.wariness > 0 }
 claim Rival.arachne.foresight >= picks_per_roll
 
+data Side { hoop: Hoop, nudges: NudgeCount }
+
+spec fn Side.holding(self) -> Holding { Holding { hoop: @hoop, nudges: @nudges } }
+
 // What the player who is about to pick can see.
-data Position { mine: Hoop, theirs: Hoop, dice: List<Die>, picks_left: Int }
+data Position { mine: Side, theirs: Side, dice: List<Die>, picks_left: Int }
 
 // There's a die for each pick that's left in the roll, and one over.
 spec fn Position.is_in_a_roll(self) -> Bool {
@@ -29,39 +34,49 @@ spec fn Position.is_in_a_roll(self) -> Bool {
 }
 
 spec fn Position.choice(self) -> Choice {
-  Choice { mine: @mine, theirs: @theirs, dice: @dice, picks_left: @picks_left }
+  Choice { mine: @mine.holding(), theirs: @theirs.holding(), dice: @dice, picks_left: @picks_left }
 }
 
-pub fn Rival.choose(self, game: Game) -> Slot? {
+pub fn Rival.choose(self, game: Game) -> Pick? {
   claim (result is none) == game.free_slots().is_empty()
-  claim if result is some(slot) { game.can_pick(Pick(slot)) }
+  claim if result is some(pick) { game.can_pick(pick) }
 
-  // No other die weighs more.
+  // No pick that a person could make weighs more.
   claim if result is some(chosen) and game.turn() is some(seat) {
     choice = choice_in(game, seat)
-    most = choice.weight(game.roll()[chosen], @foresight, @wariness)
-    every die in choice.dice { choice.weight(die, @foresight, @wariness) <= most }
-  }
-
-  // However it weighs them, it never throws away points with the last pick of the game.
-  claim if game.picks_left() == 1 and result is some(chosen) {
-    hoop = game.hoop(:second)
-    every slot in game.free_slots() {
-      hoop.after(game.roll()[slot]).score() <= hoop.after(game.roll()[chosen]).score()
+    most = choice.weight(play_of(game, chosen), @foresight, @wariness)
+    every pick in game.legal_picks() {
+      choice.weight(play_of(game, pick), @foresight, @wariness) <= most
     }
   }
 
-  (slots, roll) = (game.free_slots(), game.roll())
+  // However it weighs them, it never throws away points with the last pick of the game, not even
+  // to keep a nudge.
+  claim if game.picks_left() == 1 and result is some(chosen) {
+    every pick in game.legal_picks() { final_score(game, pick) <= final_score(game, chosen) }
+  }
+
   seat = try game.turn()
   position = Position {
-    mine: game.hoop(seat),
-    theirs: game.hoop(seat.other()),
-    dice: slots.map(slot => roll[slot]),
+    mine: Side { hoop: game.hoop(seat), nudges: game.nudges(seat) },
+    theirs: Side { hoop: game.hoop(seat.other()), nudges: game.nudges(seat.other()) },
+    dice: game.free_slots().map(slot => game.roll()[slot]),
     picks_left: game.picks_left(),
   }
 
   prove identical(position.choice(), choice_in(game, seat))
-  slots.max_by(slot => position.weight_for(self, roll[slot]))
+
+  // Of picks that weigh the same, this takes the first.
+  game.legal_picks().max_by(pick => position.weight_for(self, play_of(game, pick)))
+}
+
+fn play_of(game: Game, pick: Pick) -> Play {
+  Play { die: game.roll()[pick.slot], nudge: pick.nudge }
+}
+
+spec fn final_score(game: Game, last_pick: Pick) -> Int {
+  number = game.number(last_pick) else return 0
+  game.hoop(:second).after(number).score()
 }
 
 // A game holds all ten of its rolls from the start, but a rival doesn't peek.
@@ -74,70 +89,99 @@ pub proof fn later_rolls_are_ignored(rival: Rival, one: Game, other: Game) {
   prove every seat: Seat { identical(one.hoop(seat), other.hoop(seat)) }
 }
 
-fn Position.weight_for(self, rival: Rival, die: Die) -> Int {
-  proved require @is_in_a_roll() and @dice.has(die)
-  claim result == @choice().weight(die, rival.foresight, rival.wariness)
+fn Position.weight_for(self, rival: Rival, play: Play) -> Int {
+  proved require @is_in_a_roll() and @choice().allows(play)
+  claim result == @choice().weight(play, rival.foresight, rival.wariness)
   claim if @picks_left == 1 {
-    result == 1000 * points_of(@mine.after(die).stars) - 100 * value(@mine, 1)
+    result == 1000 * points_of(@mine.after(play).hoop.stars) - 100 * value(@mine.holding(), 1)
   }
 
-  (gain, reply) = @weigh(die, rival.foresight)
+  (gain, reply) = @weigh(play, rival.foresight, none)
   prove if @picks_left == 1 { reply == 0 }
   prove if @picks_left == 1 {
-    gain == 10 * points_of(@mine.after(die).stars) - value(@mine, 1)
+    gain == 10 * points_of(@mine.after(play).hoop.stars) - value(@mine.holding(), 1)
   }
 
   gain * 100 - reply * rival.wariness
 }
 
-// What this die gains, and the most that the opponent can then make of the dice that are left.
-fn Position.weigh(self, die: Die, foresight: Int) -> (Int, Int) {
-  proved require @is_in_a_roll() and @dice.has(die)
-  claim result == (@choice().gain(die), @choice().reply(die, foresight - 1))
+// What this play gains, and the most that the opponent can then make of the dice that are left.
+// Given a margin to beat, it settles for any reply that holds the play to that.
+fn Position.weigh(self, play: Play, foresight: Int, to_beat: Int?) -> (Int, Int) {
+  proved require @is_in_a_roll() and @choice().allows(play)
+  spec most = @choice().reply(play, foresight - 1)
+  claim result.0 == @choice().gain(play)
+  claim result.1 == most or (to_beat is some(margin) and result.0 - margin <= result.1 < most)
 
-  next = @after(die)
+  next = @after(play)
   own_picks_left = next.picks_left / 2
-  gain = worth(next.theirs, own_picks_left) - worth(@mine, own_picks_left + 1)
+  gain = next.theirs.worth(own_picks_left) - @mine.worth(own_picks_left + 1)
   is_roll_spent = next.dice.size <= dice_per_roll - picks_per_roll
-  (gain, if foresight <= 1 or is_roll_spent { 0 } else { next.best_margin(foresight - 1) })
+  if foresight <= 1 or is_roll_spent { return (gain, 0) }
+  (gain, next.best_margin(foresight - 1, to_beat.map(margin => gain - margin)))
 }
 
-fn Position.best_margin(self, foresight: Int) -> Int {
+// Stops early at a margin that's `enough`. With nudges, a roll has too many lines to try them all.
+fn Position.best_margin(self, foresight: Int, enough: Int?) -> Int {
   proved require @is_in_a_roll()
-  spec most = @choice().best_lead(@dice, foresight - 1)
-  claim result == most
+  spec most = @choice().best_lead(@choice().plays(), foresight - 1)
+  claim result == most or (enough is some(least) and least <= result < most)
 
-  proof best_lead_is_greatest(@choice(), @dice, foresight - 1)
-  numbers = Set.of(@dice)
-  var best = Int.min_value()
-  for die in numbers {
-    invariant best == Int.min_value() or best <= most
-    invariant every tried in numbers {
-      _rest.has(tried) or @choice().lead(tried, foresight - 1) <= best <= most
+  plays = @plays()
+  prove @choice().allows(Play { die: @dice[0], nudge: none })
+  proof best_lead_is_greatest(@choice(), @choice().plays(), foresight - 1)
+  var best: Int? = none
+  for at, play in plays {
+    invariant if best is some(margin) {
+      margin <= most
+        and every tried in plays[..at] { @choice().lead(tried, foresight - 1) <= margin }
+    } else {
+      at == 0
     }
 
-    (gain, reply) = @weigh(die, foresight)
-    prove @dice.has(die)
-    prove gain - reply == @choice().lead(die, foresight - 1)
-    prove gain - reply <= most
-    best = max(best, gain - reply)
+    (gain, reply) = @weigh(play, foresight, best)
+    margin = max(gain - reply, best else (gain - reply))
+    prove @choice().lead(play, foresight - 1) <= margin <= most
+    if enough is some(least) and margin >= least { return margin }
+    best = margin
   }
 
-  best
+  best else panic("there's no die on the table")
+}
+
+// The unnudged plays come first, since they're usually the best, and so end a search soonest.
+const every_play = plays_with(none) + plays_with(:down) + plays_with(:up)
+
+fn plays_with(nudge: Nudge?) -> List<Play> { List.filled_by(6, i => Play { die: 6 - i, nudge }) }
+
+fn Position.plays(self) -> List<Play> {
+  claim every play: Play { result.has(play) == @choice().allows(play) }
+
+  every_play.filter(
+    play => @dice.has(play.die) and taken_as(play.die, play.nudge, @mine.nudges) is not none
+  )
 }
 
 // The position as the opponent will see it.
-fn Position.after(self, die: Die) -> Position {
+fn Position.after(self, play: Play) -> Position {
   var dice = @dice
-  _ = dice.remove(dice.find(die) else panic("the die isn't on the table"))
-  Position { mine: @theirs, theirs: @mine.after(die), dice, picks_left: @picks_left - 1 }
+  _ = dice.remove(dice.find(play.die) else panic("the die isn't on the table"))
+  Position { mine: @theirs, theirs: @mine.after(play), dice, picks_left: @picks_left - 1 }
 }
 
-// A hoop's worth, in tenths of a point. An open thread is discounted by a rough chance of its
-// closing, which falls to nothing as the player runs out of picks.
-fn worth(hoop: Hoop, picks_left: Int) -> Int {
-  claim result == value(hoop, picks_left)
+fn Side.after(self, play: Play) -> Side {
+  var hoop = @hoop
+  step = hoop.wind(taken_as(play.die, play.nudge, @nudges) else panic("the nudge is illegal"))
+  Side { hoop, nudges: held_after(@nudges, play.nudge, step.outcome) }
+}
+
+// A side's worth, in tenths of a point. An open thread is discounted by a rough chance of its
+// closing. That falls to nothing as the player runs out of picks, and so does a nudge's worth.
+fn Side.worth(self, picks_left: Int) -> Int {
+  claim result == value(@holding(), picks_left)
 
   chance_in_ten = min(2 * picks_left, 6)
-  hoop.score() * 10 + (hoop.at_risk() + hoop.thread.bonus()) * chance_in_ten
+  @hoop.score() * 10
+    + (@hoop.at_risk() + @hoop.thread.bonus()) * chance_in_ten
+    + @nudges * min(10 * picks_left, 60)
 }

@@ -17,9 +17,15 @@ pub live is_rivals_turn = @setup.rival is not none and @current.turn() == :secon
 
 // A person aims with the pointer or the focus. A rival shows its choice just before it takes it.
 var persons_aim: Slot? = none
-var rivals_aim: Slot? = none
-pub live aimed_slot = if @is_rivals_turn { @rivals_aim } else { @persons_aim }
-pub live aimed_step = if @aimed_slot is some(slot) { @current.preview(Pick(slot)) } else { none }
+var rivals_aim: Pick? = none
+pub live aimed_slot = if @is_rivals_turn { @rivals_aim?.slot } else { @persons_aim }
+pub live nudge = if @is_rivals_turn { @rivals_aim?.nudge } else { none }
+
+pub live aimed_step = if @aimed_slot is some(slot) {
+  @current.preview(Pick(slot, nudge: @nudge))
+} else {
+  none
+}
 
 // The moves that are still being animated, by their place in the game. Any tab can replace the
 // game, and its moves then go with it.
@@ -58,16 +64,16 @@ pub fn aim(slot: Slot?) { @persons_aim = slot }
 pub fn pick(slot: Slot) {
   if @is_rivals_turn or let_dice_settle.running or not @current.can_pick(Pick(slot)) { return }
   sound.wake()
-  play(slot)
+  play(Pick(slot))
 }
 
-fn play(slot: Slot) {
+fn play(chosen: Pick) {
   // No pick throws the dice that are still to come again.
   claim never uses Random
 
   (seen, roll_index) = (@setup, @current.roll_index())
-  @saved.change(it => it.add_pick(Pick(slot), seen))
-  if @persons_aim == slot { @persons_aim = none }
+  @saved.change(it => it.add_pick(chosen, seen))
+  if @persons_aim == chosen.slot { @persons_aim = none }
   if @current.roll_index() != roll_index { let_dice_settle() }
   if @current.moves.last() is some(move) { show_move(@current.moves.size - 1, move) }
 }
@@ -110,9 +116,9 @@ task take_rivals_turn {
   @rivals_aim = none
   rival = @setup.rival else return
   await sleep(900ms)
-  slot = rival.choose(@current) else return
-  @rivals_aim = slot
+  chosen = rival.choose(@current) else return
+  @rivals_aim = chosen
   await sleep(700ms)
   @rivals_aim = none
-  play(slot)
+  play(chosen)
 }
