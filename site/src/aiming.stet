@@ -15,7 +15,7 @@ const rim_radius = 121.0
 pub view Landings(seat: Seat) {
   live is_choosing = session.current.turn() == seat and not session.is_rivals_turn
 
-  for option in hints.options(session.current, seat) {
+  for option in hints.options(session.current, seat, session.chosen_nudge) {
     point = peg_point(session.setup.ring, option.step.strand.to, radius: rim_radius)
     <g class={tone(option.step.outcome)} class.waiting={not @is_choosing}>
       if @is_choosing {

@@ -5,6 +5,7 @@ import ./hints
 import ./hoop_picture { Materials }
 import ./how_to_play { HowToPlay }
 import ./new_game { NewGame }
+import ./nudge { Nudge }
 import ./player { Player }
 import ./results { Results }
 import ./session
@@ -17,7 +18,7 @@ claim never uses Random except [session.deal]
 with sound.Speaker = sound.BrowserSpeaker {}
 
 type Popup = new_game | rules | gallery
-type Shortcut = take_die(Int) | open(Popup)
+type Shortcut = take_die(Int) | nudge(Nudge) | cancel_nudge | open(Popup)
 
 var popup: Popup? = none
 var listener = shortcuts.Listener()
@@ -26,6 +27,11 @@ fn commands() -> List<shortcuts.Command<Shortcut>> {
   var all: List<shortcuts.Command<Shortcut>> = [
     shortcuts.Command { id: Shortcut.open(:new_game), label: "New game", keys: "n" },
     shortcuts.Command { id: Shortcut.open(:rules), label: "How to play", keys: "?" },
+    shortcuts.Command { id: Shortcut.nudge(:down), label: "Nudge down", keys: "-" },
+    shortcuts.Command { id: Shortcut.nudge(:up), label: "Nudge up", keys: "plus" },
+    shortcuts.Command { id: Shortcut.nudge(:up), label: "Nudge up", keys: "shift+plus" },
+    shortcuts.Command { id: Shortcut.nudge(:up), label: "Nudge up", keys: "=" },
+    shortcuts.Command { id: Shortcut.cancel_nudge, label: "Cancel the nudge", keys: "escape" },
   ]
   for number in 1..=6 {
     all.push(shortcuts.Command {
@@ -43,7 +49,11 @@ fn press(event: KeyEvent) {
   if event.repeat { return }
   shortcut = @listener.press(event, commands()) else return
   match shortcut {
-    :take_die(number) => session.pick(hints.free_slot_showing(session.current, number) else return)
+    :take_die(number) => session.pick(
+      hints.free_slot_showing(session.current, number, session.chosen_nudge) else return
+    )
+    :nudge(way) => session.toggle_nudge(way)
+    :cancel_nudge => session.cancel_nudge()
     :open(wanted) => @popup = wanted
   }
 }

@@ -164,17 +164,22 @@ test "muting outlasts a reload" {
   expect tab.is_visible("Mute")
 }
 
-test "both hoops and all the dice fit the screen, without overlapping" {
+test "the hoops, the dice and the nudge buttons fit the screen, without overlapping" {
   set_time_limit(120s)
   (width, height) = each((320, 568), (390, 700), (844, 390), (820, 1100), (1366, 650))
   tab = open_game(12)
   tab.resize(width, height)
   expect not tab.overflows_horizontally(css("html"))
-  boxes = tab.bounding_boxes(css(".board, .dice, .tools, h1"))
+  boxes = tab.bounding_boxes(css(".board, .dice, .nudge-buttons, .tools, h1"))
   for i, box in boxes {
     expect box.x + box.width <= F64(width) and box.y + box.height <= F64(height)
     expect not boxes[..i].any(other => box.overlaps(other))
   }
+
+  // A thumb needs 44 pixels.
+  expect tab.bounding_boxes(css(".nudge-buttons button"))
+      .count(box => min(box.width, box.height) >= 44.0)
+    == 2
 }
 
 test "on a small screen, every dialog opens with its title in sight" {

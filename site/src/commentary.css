@@ -1,5 +1,5 @@
 /* The rows have fixed heights, so that the dice don't move under the pointer as the words change. */
-.commentary { display: grid; grid-template-rows: 4.4rem 6rem; font-size: 0.9rem; line-height: 1.35 }
+.commentary { grid-area: words; display: grid; grid-template-rows: 4.4rem 6rem; font-size: 0.9rem; line-height: 1.35 }
 
 p { margin: 0 }
 .forecast { grid-area: 1 / 1; text-wrap: balance }

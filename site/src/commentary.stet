@@ -33,7 +33,7 @@ view LatestMoves() {
   <div class="moves" role="log" aria-label="The latest moves">
     for i in max(@moves.size - 2, 0)..@moves.size {
       move = @moves.get(i) else continue
-      <p class="seat-{move.seat.name}">{words.report(session.setup.name(move.seat), move.step)}</p>
+      <p class="seat-{move.seat.name}">{words.report(session.setup.name(move.seat), move)}</p>
     }
   </div>
 }

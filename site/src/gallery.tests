@@ -49,6 +49,7 @@ test "on every ring, a kept star and its picture have the score that the game en
   var record = seeded_record(ring, 1)
   last_pick = record.picks.pop() else panic("the game has no picks")
   tab = open_record(record)
+  if last_pick.nudge is some(way) { tab.click(way.label) }
   take_dice(tab, [last_pick.slot])
   scores = tab.texts(css(".banked dd")).filter_map(text => text.to_int()).sorted().reversed()
   expect scores[0] > scores[1] > 1

@@ -47,19 +47,21 @@ test "a die blocks exactly when taking it stops a star that another die would al
 }
 
 test "each player is shown every move that they could make next in this roll, once" {
+  chosen = each(none, some(Nudge.down), some(Nudge.up))
   for game in positions(each(Ring.all)) {
     for seat in Seat.all {
+      nudge = if game.turn() == seat { chosen } else { none }
       possible = if game.turn() == seat {
-        game.free_slots().filter_map(slot => game.preview(Pick(slot)))
+        game.free_slots().filter_map(slot => game.preview(Pick { slot, nudge }))
       } else {
         game.free_slots().flat_map(slot => replies_to(game, slot))
       }
 
-      shown = options(game, seat)
+      shown = options(game, seat, chosen)
       expect possible.all(step => shown.count(option => option.step == step) == 1)
       for option in shown {
-        expect possible.has(option.step)
-        expect game.can_pick(Pick(option.slot)) and game.roll()[option.slot] == option.step.die
+        expect possible.has(option.step) and game.is_free(option.slot)
+        expect game.roll()[option.slot] + (nudge?.shift else 0) == option.step.die
       }
     }
   }

@@ -42,6 +42,11 @@ pub fn take_dice(tab: BrowserTab, slots: [Int]) {
 // Each player's points at risk, and then their banked points.
 pub fn points(tab: BrowserTab) -> List<Text> { tab.texts(css(".player dd")) }
 
+// The numbers on the dice that can be taken, from left to right.
+pub fn faces(tab: BrowserTab) -> List<Int> {
+  List.filled_by(6, slot => tab.count(css("#die-{slot}:not([aria-disabled='true']) .pip"))).filter(pips => pips > 0)
+}
+
 // The game goes on from the opening with 6s and 5s, which snap every thread at its second strand.
 // In the last roll, the second player closes a triangle on the very last pick.
 pub const whole_game: List<Roll> = [

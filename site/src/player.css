@@ -53,6 +53,6 @@ footer { display: flex; flex-wrap: wrap; align-items: center; justify-content: c
   .player { grid-template-columns: 6.5rem minmax(0, 1fr); align-items: center; gap: 0 }
   header { flex-direction: column; align-items: start; gap: 0.75rem }
   dl { flex-direction: row-reverse }
-  .board { justify-self: center; width: min(100%, max(12rem, 50svh - 8.5rem)) }
+  .board { justify-self: center; width: min(100%, max(11.25rem, 50svh - 9rem)) }
   footer { grid-column: 1 / -1; justify-content: space-between; margin-top: 0.5rem; font-size: 0.9rem }
 }

@@ -1,8 +1,7 @@
 // Plays whole games on the page, and reads the screen back after every pick. The rules and the
 // geometry have their own checks, so here they say what the screen should have.
-import json
 import test_tabs { BrowserTab, css }
-import ./game { Game, Pick, Slot }
+import ./game { Game, Pick }
 import ./geometry { path_along, peg_point }
 import ./helpers { seeded_record }
 import ./pages { open_record, take_dice }
@@ -30,8 +29,8 @@ fn expect_side(tab: BrowserTab, game: Game, seat: Seat) {
   }
 }
 
-fn expect_aim(tab: BrowserTab, game: Game, ring: Ring, slot: Slot) {
-  step = game.preview(Pick(slot)) else panic("the die can't be taken")
+fn expect_aim(tab: BrowserTab, game: Game, ring: Ring, pick: Pick) {
+  step = game.preview(pick) else panic("the die can't be taken")
   color = match step.outcome {
     :winds => "winds"
     :closes(_, _) => "closes"
@@ -39,7 +38,8 @@ fn expect_aim(tab: BrowserTab, game: Game, ring: Ring, slot: Slot) {
   }
 
   (path, rim) = (path_along(ring, [step.strand]), peg_point(ring, step.strand.to, radius: 121.0))
-  expect tab.count(css("#die-{slot}.{color}")) == 1
+  expect tab.count(css("#die-{pick.slot}.{color}")) == 1
+  expect tab.count(css("#die-{pick.slot} .pip")) == step.die
   expect tab.attribute(css(".aimed"), "d") == path
   expect tab.count(css(".active .crossing")) == step.crossed.size
   expect tab.count(css(".active .{color} .route[d='{path}']")) == 1
@@ -53,21 +53,14 @@ test "the page shows the game as it stands after every pick, on every ring" {
   picks = replace(edit record.picks, [])
   tab = open_record(record)
   for pick in picks {
-    slot = pick.slot
-    tab.hover(css("#die-{slot}"))
-    expect_aim(tab, game, ring, slot)
-    record.picks.push(pick)
-
-    // A person can't nudge yet, so a nudged pick comes as if from another tab.
-    if pick.nudge is none {
-      take_dice(tab, [slot])
-    } else {
-      tab.store(:local, "game", json.encode(record))
-    }
-
+    if pick.nudge is some(way) { tab.click(way.label) }
+    tab.hover(css("#die-{pick.slot}"))
+    expect_aim(tab, game, ring, pick)
+    take_dice(tab, [pick.slot])
     _ = game.pick(pick)
     for seat in Seat.all { expect_side(tab, game, seat) }
   }
 
   expect Seat.all.any(seat => game.hoop(seat).stars.size > 1)
+  expect picks.any(pick => pick.nudge is not none)
 }

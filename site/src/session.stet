@@ -3,13 +3,14 @@ import storage
 import ./best_stars
 import ./game { Move, Pick, Roll, Slot, dice_per_roll, rolls_per_game }
 import ./keepsake { Keepsake }
+import ./nudge { Nudge }
 import ./record { Record }
 import ./ring { Ring }
 import ./rival { Rival }
 import ./sound
 
 var first_deal = deal(:classic, :bobbin)
-live saved = storage.slot("game", @first_deal)
+live saved = storage.slot("game", @first_deal, on.outside_change: cancel_nudge())
 
 pub live setup = @saved.value
 pub live current = @setup.replay()
@@ -19,13 +20,18 @@ pub live is_rivals_turn = @setup.rival is not none and @current.turn() == :secon
 var persons_aim: Slot? = none
 var rivals_aim: Pick? = none
 pub live aimed_slot = if @is_rivals_turn { @rivals_aim?.slot } else { @persons_aim }
-pub live nudge = if @is_rivals_turn { @rivals_aim?.nudge } else { none }
 
 pub live aimed_step = if @aimed_slot is some(slot) {
-  @current.preview(Pick(slot, nudge: @nudge))
+  @current.preview(Pick(slot, nudge: @chosen_nudge))
 } else {
   none
 }
+
+// The nudge that the picker has chosen, but not yet spent. It isn't saved, and it's dropped whenever
+// the game changes, in this tab or another.
+var persons_nudge: Nudge? = none
+pub live chosen_nudge = if @is_rivals_turn { @rivals_aim?.nudge } else { @persons_nudge }
+pub live can_nudge = not @is_rivals_turn and @current.turn() is some(seat) and @current.nudges(seat) > 0
 
 // The moves that are still being animated, by their place in the game. Any tab can replace the
 // game, and its moves then go with it.
@@ -55,16 +61,24 @@ pub fn start(ring: Ring, rival: Rival?) {
   keep_stars()
   @saved.set(deal(ring, rival))
   @persons_aim = none
+  cancel_nudge()
   let_dice_settle()
 }
 
 pub fn aim(slot: Slot?) { @persons_aim = slot }
 
+pub fn toggle_nudge(nudge: Nudge) {
+  if @can_nudge { @persons_nudge = if @persons_nudge == nudge { none } else { nudge } }
+}
+
+pub fn cancel_nudge() { @persons_nudge = none }
+
 // Takes a die for a person, if it's theirs to take.
 pub fn pick(slot: Slot) {
-  if @is_rivals_turn or let_dice_settle.running or not @current.can_pick(Pick(slot)) { return }
+  chosen = Pick(slot, nudge: @persons_nudge)
+  if @is_rivals_turn or let_dice_settle.running or not @current.can_pick(chosen) { return }
   sound.wake()
-  play(Pick(slot))
+  play(chosen)
 }
 
 fn play(chosen: Pick) {
@@ -73,6 +87,7 @@ fn play(chosen: Pick) {
 
   (seen, roll_index) = (@setup, @current.roll_index())
   @saved.change(it => it.add_pick(chosen, seen))
+  cancel_nudge()
   if @persons_aim == chosen.slot { @persons_aim = none }
   if @current.roll_index() != roll_index { let_dice_settle() }
   if @current.moves.last() is some(move) { show_move(@current.moves.size - 1, move) }

@@ -1,9 +1,10 @@
-.tray { grid-area: middle; display: grid; gap: 0.75rem; min-width: 0; text-align: center }
+.tray { grid-area: middle; display: grid; grid-template: "prompt" "dice" "nudge" "words" / minmax(0, 1fr); gap: 0.75rem; min-width: 0; text-align: center }
 
 h2 { margin: 0; color: var(--seat); font-size: 1.4rem }
 .roll-count { margin: 0; color: var(--faint); font-size: 0.85rem }
 
 .dice {
+  grid-area: dice;
   display: grid;
   grid-template-columns: repeat(3, minmax(0, 1fr));
   gap: 0.5rem 0.2rem;
@@ -41,12 +42,13 @@ h2 { margin: 0; color: var(--seat); font-size: 1.4rem }
 .lifted .cube { translate: 0 -0.3rem }
 .closes .cube { filter: drop-shadow(0 0 0.6rem var(--gold)) }
 .theirs .die:not(.lifted, .taken) { opacity: 0.55 }
+.stuck .cube { opacity: 0.3 }
 .taken .cube { opacity: 0.2; scale: 0.8 }
 
 .under { display: grid; align-content: start; height: 2lh; font-size: 0.9rem; line-height: 1.15; white-space: nowrap }
 .blocks { color: #c3b0ff; font-size: 0.85em }
 .caption { color: var(--face); font-weight: 700 }
-.taken .caption { color: var(--faint); font-weight: 400 }
+:is(.taken, .stuck) .caption { color: var(--faint); font-weight: 400 }
 
 @keyframes tumble {
   from { opacity: 0; transform: translateY(-2.5rem) rotate(-220deg) scale(0.5) }
@@ -54,8 +56,8 @@ h2 { margin: 0; color: var(--seat); font-size: 1.4rem }
 }
 
 @media (width < 620px), (width < 1100px) and (orientation: portrait) {
-  .tray { gap: 0.5rem }
-  header { display: flex; align-items: baseline; justify-content: space-between }
+  .tray { grid-template: "prompt nudge" "dice dice" "words words" / minmax(0, 1fr) auto; gap: 0.5rem }
+  header { align-self: center; line-height: 1.2; text-align: start }
   .dice { grid-template-columns: repeat(6, minmax(0, 1fr)); gap: 0; padding: 0.7rem 0.3rem 0.4rem; border-radius: 1rem }
 }
 
@@ -66,6 +68,8 @@ h2 { margin: 0; color: var(--seat); font-size: 1.4rem }
 
 @media (height < 520px) {
   .tray { gap: 0.4rem }
-  .dice { row-gap: 0; padding-block: 0.8rem 0.3rem }
-  .cube { width: min(2.8rem, 84%) }
+  h2 { font-size: 1.15rem }
+  .dice { row-gap: 0; padding-block: 0.6rem 0.2rem }
+  .cube { width: min(2.5rem, 84%) }
+  .under { font-size: 0.75rem }
 }

@@ -4,6 +4,7 @@ import ./die_face { DieFace }
 import ./dyes { tone }
 import ./game { Pick, Slot, dice_per_roll, rolls_per_game }
 import ./hints
+import ./nudge_buttons { NudgeButtons }
 import ./session
 import ./words
 
@@ -18,20 +19,22 @@ pub view Tray() {
     <div class="dice" class.theirs={session.is_rivals_turn}>
       for slot in 0..dice_per_roll { <DieButton slot={slot}/> }
     </div>
+    <NudgeButtons/>
     <Commentary/>
   </section>
 }
 
 // It's never `disabled`, since that would take the keyboard's focus away after every pick.
 view DieButton(slot: Slot) {
-  live die = session.current.roll()[slot]
   live taker = session.current.move_that_took(slot).map(move => session.setup.name(move.seat))
-  live step = session.current.preview(Pick(slot))
+  live step = session.current.preview(Pick(slot, nudge: session.chosen_nudge))
+  live die = @step?.die else session.current.roll()[slot]
 
   <button
     id="die-{slot}"
     class="plain die {tone(@step?.outcome else :winds)}"
     class.taken={@taker is not none}
+    class.stuck={@taker is none and @step is none}
     class.lifted={@step is not none and session.aimed_slot == slot}
     aria-label="Skip {@die}"
     aria-describedby="caption-{slot}"
@@ -46,7 +49,7 @@ view DieButton(slot: Slot) {
       <DieFace die={@die}/>
     </span>
     <span id="caption-{slot}" class="under">
-      <span class="caption">{@step.map(words.caption) else @taker else ""}</span>
+      <span class="caption">{@step.map(words.caption) else @taker else "Can't"}</span>
       if @step is not none and hints.points_blocked(session.current, slot) is some(blocked) {
         <span class="blocks">"Blocks {blocked}"</span>
       }

@@ -1,5 +1,5 @@
 // The page's sentences about dice and moves.
-import ./game { Game, Seat }
+import ./game { Game, Move, Seat }
 import ./hoop { Hoop, Step }
 import ./record { Record }
 
@@ -32,8 +32,9 @@ pub fn forecast(step: Step) -> Text {
   }
 }
 
-pub fn report(name: Str, step: Step) -> Text {
-  took = "{name} took a {step.die}"
+pub fn report(name: Str, move: Move) -> Text {
+  step = move.step
+  took = if move.pick.nudge is none { "{name} took a {step.die}" } else { "{name} nudged a {move.rolled()} to a {step.die}" }
   match step.outcome {
     :winds if step.crossed.is_empty() => "{took}."
     :winds => "{took} and crossed {step.crossed.size.with_noun("strand", "strands")}."
