@@ -1,5 +1,6 @@
 import test_tabs { css }
-import ./pages { open_game, points }
+import ./helpers { drafted }
+import ./pages { open_game, open_record, points }
 
 with test_tabs
 
@@ -54,4 +55,20 @@ test "the only die that closes the other player's star is marked as a block" {
 test "a die is no block if it has a twin, or if the roll ends with this pick" {
   expect open_game(3, rolls: [[3, 1, 3, 2, 4, 4]]).count(css(".blocks")) == 0
   expect open_game(4, rolls: [[1, 3, 1, 3, 4, 2]]).count(css(".blocks")) == 0
+}
+
+test "a block counts any nudge that the waiting player holds" {
+  // Moon needs a 5.
+  (record, blocking) = each(
+    (drafted([1; 4], [4; 4], [1, 2, 4]), true),
+    (drafted([1; 4], [4; 4], [1, 4, 5]), false),
+    (drafted([1; 4], [4; 4], [1, 4, 5], nudged: [1, 3, 5]), true),
+    (drafted([1; 4], [4; 4], [1, 2, 4], nudged: [1, 3, 5]), false),
+  )
+  tab = open_record(record)
+
+  // The picker's own nudge doesn't change which die that is.
+  if each(false, true) { tab.click("+1") }
+  expect tab.count(css(".blocks")) == if blocking { 1 } else { 0 }
+  expect tab.is_visible(css("#die-5 .blocks", text: "Blocks 11")) == blocking
 }

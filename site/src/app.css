@@ -15,7 +15,7 @@ h1 img { width: 1.5em; height: 1.5em }
 
 /* The hoops are as large as the window's height allows. */
 main {
-  --hoop: minmax(0, max(20rem, 100svh - 15rem));
+  --hoop: minmax(0, max(20rem, 100svh - 16rem));
   display: grid;
   grid-template: "first middle second" / var(--hoop) clamp(13rem, 25vw, 17.5rem) var(--hoop);
   place-content: center;
@@ -32,7 +32,7 @@ main {
 
 @media (height < 520px) {
   .page { padding-block: 0.3rem }
-  main { --hoop: minmax(0, max(12rem, 100svh - 7rem)); align-items: start; padding-block: 0 }
+  main { --hoop: minmax(0, max(12rem, 100svh - 8.2rem)); align-items: start; padding-block: 0 }
 }
 
 @media (width < 620px), (width < 1100px) and (orientation: portrait) {

@@ -4,11 +4,13 @@ import ./helpers { seeded_record }
 import ./ring { Ring }
 
 // What the waiting player could do in this roll, if this die were taken first.
-fn replies_to(game: Game, slot: Slot) -> List<Step> {
+fn replies_to(game: Game, slot: Slot, may_nudge: Bool = true) -> List<Step> {
   var next = copy game
   _ = next.pick(Pick(slot))
   if next.roll_index() != game.roll_index() { return [] }
-  next.free_slots().filter_map(reply => next.preview(Pick(reply)))
+  next.legal_picks()
+    .filter(reply => may_nudge or reply.nudge is none)
+    .filter_map(reply => next.preview(reply))
 }
 
 fn most_banked(steps: [Step]) -> Int? {
@@ -54,7 +56,7 @@ test "each player is shown every move that they could make next in this roll, on
       possible = if game.turn() == seat {
         game.free_slots().filter_map(slot => game.preview(Pick { slot, nudge }))
       } else {
-        game.free_slots().flat_map(slot => replies_to(game, slot))
+        game.free_slots().flat_map(slot => replies_to(game, slot, may_nudge: false))
       }
 
       shown = options(game, seat, chosen)

@@ -1,4 +1,5 @@
 // The two buttons that choose a nudge. They show a rival's choice too.
+import ./hints
 import ./nudge { Nudge }
 import ./session
 
@@ -8,6 +9,7 @@ pub view NudgeButtons() {
     <span aria-hidden="true">"Nudge"</span>
     for way in Nudge.all {
       <button
+        class.closes={hints.nudge_closes(session.current, way)}
         aria-pressed={session.chosen_nudge == way}
         aria-disabled={not session.can_nudge}
         on.click={session.toggle_nudge(way)}

@@ -2,7 +2,7 @@ import json
 import test_tabs { BrowserTab, css, open_tab, wait }
 import ./game { Pick }
 import ./helpers { drafted }
-import ./pages { faces, open_game, open_record, points, saved_game, take_dice }
+import ./pages { faces, nudges, open_game, open_record, points, saved_game, take_dice }
 import ./record { Record }
 import ./rival { Rival }
 
@@ -26,6 +26,7 @@ test "a nudge changes the dice until it's canceled or spent" {
   expect tab.attribute(css(".seat-first .strand"), "d") == "M0.0,-100.0 L23.9,97.1"
   expect tab.texts(css(".moves p")) == ["Sun nudged a 4 to a 5."]
   expect faces(tab) == [1, 2, 3, 5, 6] and chosen(tab) == []
+  expect nudges(tab) == ["2 nudges", "3 nudges"]
 }
 
 test "a key or a button chooses its nudge in place of the other, and then cancels it" {
@@ -53,6 +54,8 @@ test "Escape closes a dialog without canceling the nudge behind it" {
 test "a nudged die is previewed by its new number, and the star outlasts a reload" {
   tab = open_record(drafted([4; 4], [1; 4], [6, 1, 1]))
   other = open_tab("/")
+  expect tab.texts(css(".needed")) == ["Closes with a 5", "Closes with a 4"]
+  expect tab.texts(css(".nudge-buttons .closes")) == ["−1"]
   tab.click("−1")
   expect faces(tab) == [5] and tab.count(css("#die-3.closes")) == 1
   expect tab.texts(css(".caption"))[3..] == ["Bank 11", "Can't", "Can't"]
@@ -66,10 +69,21 @@ test "a nudged die is previewed by its new number, and the star outlasts a reloa
   tab.click(each(css("#die-3"), css(".seat-first .landing")))
   tab.reload()
   for shown in [tab, other] {
+    expect nudges(shown) == ["2 nudges", "3 nudges"]
     expect points(shown) == ["0", "11", "0", "0"]
     expect shown.attribute(css(".seat-first .start"), "transform") == "translate(46.5 -88.5)"
     expect shown.is_visible("Sun nudged a 6 to a 5, closed a star and banked 11 points.")
   }
+}
+
+test "a button is gold only if the picker holds a nudge, and a free die would then close" {
+  (record, gold) = each(
+    (drafted([4; 4], [1; 4], [4, 5, 6]), "−1 +1"),
+    (drafted([4; 4], [1; 4], [1, 2, 4]), "+1"),
+    (drafted([4; 4], [1; 4], [1, 2, 5]), ""),
+    (drafted([4; 4], [1; 4], [4, 5, 6], nudged: [0, 2, 4]), ""),
+  )
+  expect open_record(record).texts(css(".nudge-buttons .closes")).join(" ") == gold
 }
 
 test "nobody can choose a nudge that they don't hold, or choose one for the rival" {

@@ -42,6 +42,8 @@ pub fn take_dice(tab: BrowserTab, slots: [Int]) {
 // Each player's points at risk, and then their banked points.
 pub fn points(tab: BrowserTab) -> List<Text> { tab.texts(css(".player dd")) }
 
+pub fn nudges(tab: BrowserTab) -> List<Text> { tab.texts(css(".nudges")) }
+
 // The numbers on the dice that can be taken, from left to right.
 pub fn faces(tab: BrowserTab) -> List<Int> {
   List.filled_by(6, slot => tab.count(css("#die-{slot}:not([aria-disabled='true']) .pip"))).filter(pips => pips > 0)

@@ -2,7 +2,7 @@
 .seat-first { grid-area: first }
 .seat-second { grid-area: second }
 
-header { display: flex; align-items: center; justify-content: space-between; padding-inline: 0.75rem }
+header { display: flex; flex-wrap: wrap; align-items: center; justify-content: space-between; padding-inline: 0.75rem }
 h2 { margin: 0; color: var(--seat); font-size: 1.7rem; line-height: 1.1 }
 .picks { margin: 0; color: var(--faint); font-size: 0.85rem }
 
@@ -13,6 +13,14 @@ dd { margin: 0; font: 700 2.3rem/1.1 var(--font-heading); font-variant-numeric: 
 .banked dd { color: var(--seat) }
 .at-risk dd { font-weight: 400 }
 .nothing dd { color: var(--faint) }
+
+.prospects { display: flex; justify-content: space-between; width: 100%; font-size: 0.85rem; line-height: 1.35; white-space: nowrap }
+.prospects p { margin: 0 }
+.nudges { display: flex; align-items: center; gap: 0.25em }
+.token { width: 0.7em; height: 0.7em; border: 1px solid var(--seat); border-radius: 50%; background: var(--seat) }
+.token:last-of-type { margin-right: 0.15em }
+.spent { background: none; opacity: 0.6 }
+.needed { color: var(--gold); font-weight: 700 }
 
 .board { position: relative; isolation: isolate }
 
@@ -45,13 +53,15 @@ footer { display: flex; flex-wrap: wrap; align-items: center; justify-content: c
   h2 { font-size: 1.4rem }
   dl { gap: 0.75rem }
   dd { font-size: 1.7rem }
+  .prospects { font-size: 0.8rem }
   .board { --mark-scale: 1.4 }
   .ladder { display: none }
 }
 
 @media (width < 620px) {
   .player { grid-template-columns: 6.5rem minmax(0, 1fr); align-items: center; gap: 0 }
-  header { flex-direction: column; align-items: start; gap: 0.75rem }
+  header { flex-direction: column; align-items: start; gap: 0.25rem }
+  .prospects { flex-direction: column; height: 2lh }
   dl { flex-direction: row-reverse }
   .board { justify-self: center; width: min(100%, max(11.25rem, 50svh - 9rem)) }
   footer { grid-column: 1 / -1; justify-content: space-between; margin-top: 0.5rem; font-size: 0.9rem }

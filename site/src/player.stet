@@ -2,8 +2,10 @@
 import ./aiming { Aim, Landings }
 import ./flourish { Flourish }
 import ./game { Seat }
+import ./hints
 import ./hoop_picture { DreamStar, HoopPicture }
 import ./keepsake { Keepsake }
+import ./nudge { most_nudges }
 import ./save_button { SaveButton }
 import ./session
 import ./thread { star_bonus }
@@ -34,6 +36,7 @@ pub view Player(seat: Seat) {
         </div>
         <div class="banked"><dt>"Banked"</dt><dd key={@hoop.score()}>"{@hoop.score()}"</dd></div>
       </dl>
+      if not @is_over { <Prospects seat={seat}/> }
     </header>
     <div class="board">
       <HoopPicture hoop={@hoop} seat={seat} label={@description} is_finished={@is_over}>
@@ -54,6 +57,21 @@ pub view Player(seat: Seat) {
       <BonusLadder strands_if_closed={@hoop.thread.strands.size + 1}/>
     }
   </section>
+}
+
+// What a player has to get home with: their nudges, and the number that they need.
+view Prospects(seat: Seat) {
+  live held = Int(session.current.nudges(seat))
+
+  <div class="prospects">
+    <p class="nudges">
+      for i in 0..most_nudges { <span class="token" class.spent={i >= @held}></span> }
+      {@held.with_noun("nudge", "nudges")}
+    </p>
+    if hints.closing_number(session.current.hoop(seat)) is some(number) {
+      <p class="needed">"Closes with a {number}"</p>
+    }
+  </div>
 }
 
 // Lights the bonus that the thread would earn if its next strand closed it.

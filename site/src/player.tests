@@ -4,14 +4,20 @@ import test_tabs { BrowserTab, css }
 import ./game { Game, Pick }
 import ./geometry { path_along, peg_point }
 import ./helpers { seeded_record }
-import ./pages { open_record, take_dice }
-import ./ring { Ring }
+import ./pages { nudges, open_game, open_record, take_dice }
+import ./ring { Die, Ring }
 
 with test_tabs
 
 fn expect_side(tab: BrowserTab, game: Game, seat: Seat) {
   (side, hoop) = (".player.seat-{seat.name}", game.hoop(seat))
   expect tab.texts(css("{side} dd")) == ["{hoop.at_risk()}", "{hoop.score()}"]
+  expect tab.count(css("{side} .token:not(.spent)"))
+    == if game.is_over() { 0 } else { game.nudges(seat) }
+  numbers: List<Die> = [1, 2, 3, 4, 5, 6]
+  closing =
+    numbers.filter(die => not game.is_over() and hoop.after(die).stars.size > hoop.stars.size)
+  expect tab.texts(css("{side} .needed")) == closing.map(die => "Closes with a {die}")
   expect [".star", ".bead", ".strand"].map(part => tab.count(css("{side} {part}")))
     == [hoop.stars.size, hoop.banked_crossings(), hoop.thread.strands.size]
   for star in hoop.stars {
@@ -63,4 +69,16 @@ test "the page shows the game as it stands after every pick, on every ring" {
 
   expect Seat.all.any(seat => game.hoop(seat).stars.size > 1)
   expect picks.any(pick => pick.nudge is not none)
+}
+
+test "a way home that would snap isn't shown, and only a plain snap wins a nudge back" {
+  tab = open_game(0, rolls: [[1, 2, 3, 4, 5, 6]])
+  for key in ["+", "5", "1"] { tab.press(key) }
+  expect nudges(tab) == ["2 nudges", "3 nudges"] and tab.count(css(".needed")) == 0
+
+  is_nudged = each(false, true)
+  if is_nudged { tab.press("+") }
+  tab.press("6")
+  expect tab.has_text(css(".moves"), "snapped the thread")
+  expect nudges(tab) == [if is_nudged { "1 nudge" } else { "3 nudges" }, "3 nudges"]
 }

@@ -1,6 +1,7 @@
 import json
 import test_tabs { css, open_blank_tab }
 import ./helpers { rolls_from }
+import ./pages { nudges, points }
 
 fn record_with(picks: [Pick]) -> Record {
   Record { ring: :classic, rival: none, rolls: rolls_from([[1, 2, 3, 4, 5, 6]]), picks }
@@ -60,4 +61,18 @@ test "a finished game and a gallery from before nudges open as they were" with t
   tab.click("Best stars")
   expect tab.texts(css("dialog h3")) == ["Casithea, 120 points", "Zanopus, 88 points"]
   expect tab.count(css("dialog .bead")) == 57 + 83
+}
+
+test "an unfinished game from before nudges goes on with three each" with test_tabs {
+  rolls = json.encode(rolls_from([[4, 1, 4, 1, 4, 1], [1, 4, 1, 5, 2, 2]]))
+  tab = open_blank_tab()
+  tab.store(:local, "sound", "false")
+  tab.store(:local, "game", `{"ring":"classic","picks":[0,1,2,3,4,0,1,2,3],"rolls":` + rolls + "}")
+  tab.visit("/")
+  expect tab.is_visible("Moon, take a die") and points(tab) == ["0", "11", "0", "0"]
+  expect nudges(tab) == ["3 nudges", "3 nudges"]
+
+  for key in ["+", "3"] { tab.press(key) }
+  tab.reload()
+  expect nudges(tab) == ["3 nudges", "2 nudges"] and points(tab) == ["0", "11", "0", "0"]
 }
