@@ -3,7 +3,8 @@ import test_tabs { css, open_tab }
 test "each rule's picture shows what its words say" with test_tabs {
   tab = open_tab("/")
   tab.click("How to play")
-  expect tab.texts(css("dialog h3")) == ["Skip", "Cross", "Close", "Snap"]
+  expect tab.texts(css("dialog h3")) == ["Skip", "Cross", "Close", "Snap", "Nudge"]
+  expect tab.has_text(css("dialog"), "You begin with three nudges.")
   expect tab.count(css("dialog li:nth-child(1) .skipped")) == 3
   expect tab.count(css("dialog li:nth-child(2) .crossing")) == 2
   expect tab.count(css("dialog li:nth-child(3) .aim.closes")) == 1
