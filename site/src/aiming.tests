@@ -1,4 +1,5 @@
-import test_tabs { css }
+import json
+import test_tabs { css, open_blank_tab, wait }
 import ./helpers { drafted }
 import ./pages { open_game, open_record, points }
 
@@ -71,4 +72,35 @@ test "a block counts any nudge that the waiting player holds" {
   if each(false, true) { tab.click("+1") }
   expect tab.count(css(".blocks")) == if blocking { 1 } else { 0 }
   expect tab.is_visible(css("#die-5 .blocks", text: "Blocks 11")) == blocking
+}
+
+test "after a new roll, the focused die has a preview, whenever it was taken from the last" {
+  tab = open_game(each(3, 4), rolls: [[4; 6], [6, 6, 6, 6, 2, 6]])
+  tab.focus(css("#die-4"))
+  tab.press("enter")
+  if tab.is_visible("Roll 1 of 10") { tab.press("4") }
+  expect tab.is_visible("Skip 2 pegs and close the star: 0 for crossings, and a bonus of 1.")
+  tab.press("+")
+  expect tab.is_visible("Skip 3 pegs and cross 1 strand.")
+}
+
+test "when a rival brings a new roll, a pointer that rests on a die outranks the focus" {
+  tab = open_game(8, rival: :bobbin)
+  tab.focus(css("#die-3"))
+  tab.press("enter")
+  is_pointing = each(false, true)
+  if is_pointing { tab.hover(css("#die-0")) }
+  wait(3s)
+  expect tab.attribute(css(".lifted"), "id") == if is_pointing { "die-0" } else { "die-3" }
+}
+
+test "a tap leaves no preview to hide the latest moves on the next roll" {
+  tab = open_blank_tab()
+  tab.add_touch_screen()
+  tab.store(:local, "sound", "false")
+  tab.store(:local, "game", json.encode(drafted([4, 4], [4, 4], [4, 4])))
+  tab.visit("/")
+  tab.tap(css("#die-4"))
+  wait(1s)
+  expect tab.is_visible("Roll 2 of 10") and tab.count(css(".forecast")) == 0
 }

@@ -67,6 +67,10 @@ pub fn start(ring: Ring, rival: Rival?) {
 
 pub fn aim(slot: Slot?) { @persons_aim = slot }
 
+pub fn aim_unless_aiming(slot: Slot) {
+  if @persons_aim is none { @persons_aim = slot }
+}
+
 pub fn toggle_nudge(nudge: Nudge) {
   if @can_nudge { @persons_nudge = if @persons_nudge == nudge { none } else { nudge } }
 }

@@ -29,6 +29,25 @@ view DieButton(slot: Slot) {
   live taker = session.current.move_that_took(slot).map(move => session.setup.name(move.seat))
   live step = session.current.preview(Pick(slot, nudge: session.chosen_nudge))
   live die = @step?.die else session.current.roll()[slot]
+  var has_focus = false
+
+  task preview_each_new_roll {
+    run while @has_focus
+    restart on session.current.roll_index(), session.setup.rolls
+
+    session.aim_unless_aiming(slot)
+  }
+
+  fn set_focus(is_focused: Bool) {
+    @has_focus = is_focused
+    session.aim(if is_focused { slot } else { none })
+  }
+
+  fn take_die(event: PointerEvent) {
+    // A tap leaves the focus here too, but on a phone a preview would hide the latest moves.
+    if event.touch { set_focus(false) }
+    session.pick(slot)
+  }
 
   <button
     id="die-{slot}"
@@ -41,9 +60,9 @@ view DieButton(slot: Slot) {
     aria-disabled={@step is none or session.is_rivals_turn}
     on.pointermove={session.aim(slot)}
     on.pointerleave={session.aim(none)}
-    on.focus={session.aim(slot)}
-    on.blur={session.aim(none)}
-    on.click={session.pick(slot)}
+    on.focus={set_focus(true)}
+    on.blur={set_focus(false)}
+    on.click={take_die(event)}
   >
     <span class="cube" key={session.current.roll_index()} style.animation-delay="{slot * 35}ms">
       <DieFace die={@die}/>
