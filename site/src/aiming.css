@@ -15,3 +15,6 @@
 
 /* A small hoop sets --mark-scale, to keep these readable. */
 .skipped > *, .crossing { scale: var(--mark-scale, 1); transform-box: fill-box; transform-origin: center }
+
+.skipped path { fill: currentColor; stroke: var(--night); stroke-width: 0.8; scale: calc(1.3 * var(--mark-scale, 1)); transform-origin: 50% 55% }
+.skipped path + text { fill: var(--night) }

@@ -1,11 +1,11 @@
 // The marks that show on a hoop where the dice lead, and what one of them would do.
 import ./die_face { DieShape }
-import ./dyes { tone }
+import ./dyes { dye, tone }
 import ./game { Seat }
 import ./geometry { crossing_point, path_along, peg_point }
 import ./hints
-import ./hoop { Step }
-import ./ring { Ring }
+import ./hoop { Hoop, Step }
+import ./hoop_picture { star_shape }
 import ./session
 
 const rim_radius = 121.0
@@ -39,17 +39,23 @@ pub view Landings(seat: Seat) {
   }
 }
 
-pub view Aim(ring: Ring, step: Step) {
+pub view Aim(hoop: Hoop, seat: Seat, step: Step) {
   <g class="aim {tone(step.outcome)}">
-    <path class="aimed" d={path_along(ring, [step.strand])}/>
+    <path class="aimed" d={path_along(hoop.ring, [step.strand])}/>
     for i, other in step.crossed key i {
-      point = crossing_point(ring, step.strand, other)
+      point = crossing_point(hoop.ring, step.strand, other)
       <circle class="crossing" cx={point.x} cy={point.y} r="3.2"/>
     }
     for count in 1..=step.die {
-      point = peg_point(ring, ring.after(step.strand.from, u8(count)))
+      peg = hoop.ring.after(step.strand.from, u8(count))
+      point = peg_point(hoop.ring, peg)
       <g class="skipped" transform="translate({point.x} {point.y})">
-        <circle r="6.5"/>
+        // The starting peg's star grows to hold its count.
+        if peg == hoop.thread.start {
+          <path d={star_shape} style.color={dye(seat, hoop.thread)}/>
+        } else {
+          <circle r="6.5"/>
+        }
         <text y="3">"{count}"</text>
       </g>
     }

@@ -104,3 +104,11 @@ test "a tap leaves no preview to hide the latest moves on the next roll" {
   wait(1s)
   expect tab.is_visible("Roll 2 of 10") and tab.count(css(".forecast")) == 0
 }
+
+test "a skipped starting peg keeps its star, with its count on it" {
+  // Sun is on peg 10, so the third peg that a 4 skips is the start.
+  tab = open_game(4)
+  tab.hover(css("#die-4"))
+  expect tab.texts(css(".skipped:has(circle)")) == ["1", "2", "4"]
+  expect tab.texts(css(".skipped:has(path)")) == ["3"]
+}

@@ -5,6 +5,9 @@ import ./geometry { crossing_points, path_along, peg_point }
 import ./hoop { Hoop, wound }
 import ./ring { Die, Ring, Strand }
 
+// This marks the starting peg. It's about 20 units wide, and centered on the origin.
+pub const star_shape = "M0,-10 L2.9,-4 9.5,-3.1 4.8,1.5 5.9,8.1 0,5 -5.9,8.1 -4.8,1.5 -9.5,-3.1 -2.9,-4Z"
+
 pub view HoopPicture(
   hoop: Hoop,
   seat: Seat,
@@ -68,11 +71,7 @@ view Pegs(hoop: Hoop) {
     cy={@tip.y}
     r={if hoop.thread.strands.is_empty() { 11 } else { 7 }}
   />
-  <path
-    class="start"
-    transform="translate({@start.x} {@start.y})"
-    d="M0,-10 L2.9,-4 9.5,-3.1 4.8,1.5 5.9,8.1 0,5 -5.9,8.1 -4.8,1.5 -9.5,-3.1 -2.9,-4Z"
-  />
+  <path class="start" transform="translate({@start.x} {@start.y})" d={star_shape}/>
 }
 
 // Every hoop is painted with these, so the page draws them once.

@@ -56,7 +56,7 @@ view Rule(title: Str, dice: List<Die>, next: Die, children: view()) {
 
   <li>
     <HoopPicture hoop={@hoop} seat={:first} label="An example of a {title.lower_ascii()}">
-      <Aim ring={@hoop.ring} step={@hoop.preview(next)}/>
+      <Aim hoop={@hoop} seat={:first} step={@hoop.preview(next)}/>
     </HoopPicture>
     <div><h3>{title}</h3><p>children()</p></div>
   </li>
