@@ -11,6 +11,12 @@ test "a first visit has two bare hoops and six dice" {
   expect tab.texts(css(".picks")) == ["25 picks left", "25 picks left"]
 }
 
+test "the faint star on a bare hoop is nowhere near a peg" {
+  tab = open_game(0)
+  star = tab.bounding_box(css(".seat-first .dream"))
+  expect not tab.bounding_boxes(css(".seat-first .peg")).any(peg => peg.overlaps(star))
+}
+
 test "each die shows its number" {
   tab = open_game(10)
   expect tab.is_visible("Roll 3 of 10")

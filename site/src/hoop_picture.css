@@ -28,16 +28,7 @@
 
 .bead { fill: white; animation: appear 1s 0.5s backwards }
 
-.dream {
-  fill: var(--seat);
-  fill-opacity: 0.25;
-  fill-rule: evenodd;
-  stroke: var(--seat);
-  stroke-dasharray: 1 2;
-  opacity: 0.3;
-  animation: trace 4s ease-in-out;
-  transition: opacity 0.3s;
-}
+.dream { fill: var(--seat); opacity: 0.18; animation: appear 2s; transition: opacity 0.3s }
 
 /* It makes way for a preview, which would otherwise seem to cross it. */
 .hoop:has(:global(.aim)) .dream { opacity: 0 !important }
@@ -52,8 +43,3 @@
 @keyframes pull { from { stroke-dashoffset: 1 } }
 @keyframes appear { from { opacity: 0 } }
 @keyframes shine { from { fill-opacity: 0.9; stroke: white; stroke-width: 3 } }
-
-@keyframes trace {
-  0% { stroke-dashoffset: 1; fill-opacity: 0; opacity: 1 }
-  70% { stroke-dashoffset: 0; fill-opacity: 0; opacity: 1 }
-}

@@ -40,9 +40,10 @@ pub view HoopPicture(
   </svg>
 }
 
-// Before the first pick, a perfect star traces itself on each bare hoop, to show what's wanted.
+// Before the first pick, a perfect star shines on each bare hoop, to show what's wanted. It's a solid
+// shape that's well clear of the pegs, so that nobody takes it for strands.
 pub view DreamStar(ring: Ring) {
-  <path class="dream" d={path_along(ring, perfect_star(ring))} pathLength="1"/>
+  <path class="dream" d={path_along(ring, perfect_star(ring))} transform="scale(0.45)"/>
 }
 
 // On every ring, a run of 4s visits each peg once before it closes.
