@@ -188,6 +188,20 @@ test "the hoops, the dice and the nudge buttons fit the screen, without overlapp
     == 2
 }
 
+test "on a phone, the star bonus shows, and no words touch a hoop" {
+  set_time_limit(120s)
+  (width, height) = each((390, 844), (320, 568))
+  is_over = each(false, true)
+  tab = open_game(if is_over { 50 } else { 8 })
+  tab.resize(width, height)
+  expect tab.texts(css(".lit b, .needed")).join(", ")
+    == if is_over { "" } else { "Closes with a 5, +6" }
+  hoop = tab.bounding_box(css(".seat-first .board"))
+  for box in tab.bounding_boxes(css(".player :is(h2, dt, .prospects p, .rung)")) {
+    expect box.x + box.width + 3.0 < hoop.x
+  }
+}
+
 test "on a small screen, every dialog opens with its title in sight" {
   set_time_limit(120s)
   (width, height) = each((320, 568), (667, 375))

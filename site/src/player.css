@@ -59,10 +59,19 @@ footer { display: flex; flex-wrap: wrap; align-items: center; justify-content: c
 }
 
 @media (width < 620px) {
-  .player { grid-template-columns: 6.5rem minmax(0, 1fr); align-items: center; gap: 0 }
-  header { flex-direction: column; align-items: start; gap: 0.25rem }
+  .player { grid-template-columns: 8.25rem minmax(0, 1fr); align-items: center; gap: 0 0.25rem }
+  header { flex-flow: column; align-items: start; gap: 0.1rem; line-height: 1.2 }
+  header:has(.prospects) { align-self: end }
   .prospects { flex-direction: column; height: 2lh }
   dl { flex-direction: row-reverse }
+  .board:has(+ .ladder) { grid-area: 1 / 2 / 3 }
   .board { justify-self: center; width: min(100%, max(11.25rem, 50svh - 9rem)) }
   footer { grid-column: 1 / -1; justify-content: space-between; margin-top: 0.5rem; font-size: 0.9rem }
+
+  /* The ladder goes beside the hoop, with its title above its rungs. */
+  .ladder { display: grid; grid-template-columns: repeat(6, auto); align-self: start; gap: 1px; margin-top: 0.15rem }
+  .ladder p { padding: 1px 0; font-size: 0.7rem; line-height: 1.15 }
+  .ladder small { font-size: inherit }
+  .ladder p:first-child { display: flex; grid-column: 1 / -1; gap: 0.3em }
+  .ladder .rung { border-radius: 0.3rem }
 }
