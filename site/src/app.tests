@@ -202,6 +202,13 @@ test "on a phone, the star bonus shows, and no words touch a hoop" {
   }
 }
 
+test "on a phone that's held sideways, the last move is in sight" {
+  tab = open_game(9)
+  tab.resize(667, 375)
+  move = tab.bounding_box(css(".moves p:last-child"))
+  expect move.y + move.height <= 375.0
+}
+
 test "on a small screen, every dialog opens with its title in sight" {
   set_time_limit(120s)
   (width, height) = each((320, 568), (667, 375))

@@ -13,3 +13,8 @@ p { margin: 0 }
   .moves { grid-area: 1 / 1 }
   .forecast + .moves { opacity: 0 }
 }
+
+/* Under the nudge buttons, there's room for just the last move. */
+@media (height < 420px) {
+  .moves p:not(:last-child) { display: none }
+}

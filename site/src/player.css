@@ -2,7 +2,7 @@
 .seat-first { grid-area: first }
 .seat-second { grid-area: second }
 
-header { display: flex; flex-wrap: wrap; align-items: center; justify-content: space-between; padding-inline: 0.75rem }
+header { display: grid; grid-template-columns: 1fr auto; align-items: center; padding-inline: 0.75rem }
 h2 { margin: 0; color: var(--seat); font-size: 1.7rem; line-height: 1.1 }
 .picks { margin: 0; color: var(--faint); font-size: 0.85rem }
 
@@ -14,7 +14,7 @@ dd { margin: 0; font: 700 2.3rem/1.1 var(--font-heading); font-variant-numeric: 
 .at-risk dd { font-weight: 400 }
 .nothing dd { color: var(--faint) }
 
-.prospects { display: flex; justify-content: space-between; width: 100%; font-size: 0.85rem; line-height: 1.35; white-space: nowrap }
+.prospects { display: flex; grid-column: 1 / -1; justify-content: space-between; font-size: 0.85rem; line-height: 1.35; white-space: nowrap }
 .prospects p { margin: 0 }
 .nudges { display: flex; align-items: center; gap: 0.25em }
 .token { width: 0.7em; height: 0.7em; border: 1px solid var(--seat); border-radius: 50%; background: var(--seat) }
@@ -58,9 +58,13 @@ footer { display: flex; flex-wrap: wrap; align-items: center; justify-content: c
   .ladder { display: none }
 }
 
+@media (620px <= width < 700px) {
+  .token { display: none }
+}
+
 @media (width < 620px) {
   .player { grid-template-columns: 8.25rem minmax(0, 1fr); align-items: center; gap: 0 0.25rem }
-  header { flex-flow: column; align-items: start; gap: 0.1rem; line-height: 1.2 }
+  header { display: flex; flex-direction: column; align-items: start; gap: 0.1rem; line-height: 1.2 }
   header:has(.prospects) { align-self: end }
   .prospects { flex-direction: column; height: 2lh }
   dl { flex-direction: row-reverse }
