@@ -37,11 +37,15 @@ pub fn drafted(first: [Die], second: [Die], free: [Die], nudged: [Int] = []) -> 
     picks.push(if nudged.has(i) { Pick(slot, nudge: :up) } else { Pick(slot) })
   }
 
-  for i, die in free { rolls[picks.size / picks_per_roll][picks.size % picks_per_roll + i] = die }
+  for i, die in free {
+    rolls[picks.size / picks_per_roll][picks.size % picks_per_roll + i] = die
+  }
+
   Record { ring: :classic, rival: none, rolls, picks }
 }
 
-// A finished game between two friends, who both play as Tassel would, and so nudge dice and close stars.
+// A finished game between two friends, who both play as Tassel would, and so nudge dice and close
+// stars.
 pub fn seeded_record(ring: Ring, seed: Int) -> Record {
   var record = Record { ring, rival: none, rolls: seeded_rolls(seed) }
   var game = Game(ring, record.rolls)

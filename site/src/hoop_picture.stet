@@ -6,7 +6,8 @@ import ./hoop { Hoop, wound }
 import ./ring { Die, Ring, Strand }
 
 // This marks the starting peg. It's about 20 units wide, and centered on the origin.
-pub const star_shape = "M0,-10 L2.9,-4 9.5,-3.1 4.8,1.5 5.9,8.1 0,5 -5.9,8.1 -4.8,1.5 -9.5,-3.1 -2.9,-4Z"
+pub const star_shape =
+  "M0,-10 L2.9,-4 9.5,-3.1 4.8,1.5 5.9,8.1 0,5 -5.9,8.1 -4.8,1.5 -9.5,-3.1 -2.9,-4Z"
 
 pub view HoopPicture(
   hoop: Hoop,
@@ -40,8 +41,8 @@ pub view HoopPicture(
   </svg>
 }
 
-// Before the first pick, a perfect star shines on each bare hoop, to show what's wanted. It's a solid
-// shape that's well clear of the pegs, so that nobody takes it for strands.
+// Before the first pick, a perfect star shines on each bare hoop, to show what's wanted. It's a
+// solid shape that's well clear of the pegs, so that nobody takes it for strands.
 pub view DreamStar(ring: Ring) {
   <path class="dream" d={path_along(ring, perfect_star(ring))} transform="scale(0.45)"/>
 }

@@ -46,7 +46,9 @@ pub fn nudges(tab: BrowserTab) -> List<Text> { tab.texts(css(".nudges")) }
 
 // The numbers on the dice that can be taken, from left to right.
 pub fn faces(tab: BrowserTab) -> List<Int> {
-  List.filled_by(6, slot => tab.count(css("#die-{slot}:not([aria-disabled='true']) .pip"))).filter(pips => pips > 0)
+  List
+    .filled_by(6, slot => tab.count(css("#die-{slot}:not([aria-disabled='true']) .pip")))
+    .filter(pips => pips > 0)
 }
 
 // The game goes on from the opening with 6s and 5s, which snap every thread at its second strand.

@@ -42,7 +42,9 @@ pub view Player(seat: Seat) {
       <HoopPicture hoop={@hoop} seat={seat} label={@description} is_finished={@is_over}>
         if session.current.moves.is_empty() { <DreamStar ring={@hoop.ring}/> }
         <Landings seat={seat}/>
-        if @has_turn and session.aimed_step is some(step) { <Aim hoop={@hoop} seat={seat} step={step}/> }
+        if @has_turn and session.aimed_step is some(step) {
+          <Aim hoop={@hoop} seat={seat} step={step}/>
+        }
         for _, move in session.fresh_moves {
           if move.seat == seat { <Flourish hoop={@hoop} move={move}/> }
         }

@@ -27,11 +27,13 @@ pub live aimed_step = if @aimed_slot is some(slot) {
   none
 }
 
-// The nudge that the picker has chosen, but not yet spent. It isn't saved, and it's dropped whenever
-// the game changes, in this tab or another.
+// The nudge that the picker has chosen, but not yet spent. It isn't saved, and it's dropped
+// whenever the game changes, in this tab or another.
 var persons_nudge: Nudge? = none
 pub live chosen_nudge = if @is_rivals_turn { @rivals_aim?.nudge } else { @persons_nudge }
-pub live can_nudge = not @is_rivals_turn and @current.turn() is some(seat) and @current.nudges(seat) > 0
+
+pub live can_nudge =
+  not @is_rivals_turn and @current.turn() is some(seat) and @current.nudges(seat) > 0
 
 // The moves that are still being animated, by their place in the game. Any tab can replace the
 // game, and its moves then go with it.
@@ -72,7 +74,9 @@ pub fn aim_unless_aiming(slot: Slot) {
 }
 
 pub fn toggle_nudge(nudge: Nudge) {
-  if @can_nudge { @persons_nudge = if @persons_nudge == nudge { none } else { nudge } }
+  if @can_nudge {
+    @persons_nudge = if @persons_nudge == nudge { none } else { nudge }
+  }
 }
 
 pub fn cancel_nudge() { @persons_nudge = none }

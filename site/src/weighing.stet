@@ -1,5 +1,5 @@
-// What it means for a rival to weigh a pick. These definitions are only for rival.stet's claims, and
-// share only the game's rules with its search.
+// What it means for a rival to weigh a pick. These definitions are only for rival.stet's claims,
+// and share only the game's rules with its search.
 import ./game { Game, Seat }
 import ./hoop { Hoop, points_of }
 import ./nudge { NudgeCount, Play, held_after, taken_as }

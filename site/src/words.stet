@@ -34,7 +34,12 @@ pub fn forecast(step: Step) -> Text {
 
 pub fn report(name: Str, move: Move) -> Text {
   step = move.step
-  took = if move.pick.nudge is none { "{name} took a {step.die}" } else { "{name} nudged a {move.rolled()} to a {step.die}" }
+  took = if move.pick.nudge is none {
+    "{name} took a {step.die}"
+  } else {
+    "{name} nudged a {move.rolled()} to a {step.die}"
+  }
+
   match step.outcome {
     :winds if step.crossed.is_empty() => "{took}."
     :winds => "{took} and crossed {step.crossed.size.with_noun("strand", "strands")}."
