@@ -30,6 +30,11 @@ pub Pick is Json
 
 pub fn Pick.new(slot: Slot, nudge: Nudge? = none) -> Pick { Pick { slot, nudge } }
 
+// The unnudged picks come first, and then the nudged ones by die, with −1 before +1. Rivals break
+// ties in this order.
+const every_pick = List.filled_by(dice_per_roll, slot => Pick(slot))
+  + List.filled_by(2 * dice_per_roll, i => Pick(i / 2, nudge: Nudge.all[i % 2]))
+
 // The step's die is the number that was wound, after any nudge.
 pub data Move { seat: Seat, pick: Pick, step: Step }
 
@@ -64,7 +69,7 @@ pub type Game {
   // Each player holds just the nudges that their own moves have left them.
   claim @held[0] == nudges_left(@moves, :first) and @held[1] == nudges_left(@moves, :second)
 
-spec fn nudges_left(moves: [Move], seat: Seat) -> Int {
+pub spec fn nudges_left(moves: [Move], seat: Seat) -> Int {
   last = moves.last() else return 3
   had = nudges_left(moves[..moves.size - 1], seat)
   if last.seat != seat { return had }
@@ -95,7 +100,7 @@ pub fn Game.hoop(self, seat: Seat) -> read Hoop {
 }
 
 pub fn Game.nudges(self, seat: Seat) -> NudgeCount {
-  claim 0 <= result <= 3
+  claim result == nudges_left(@moves, seat)
 
   @held[Int(seat)]
 }
@@ -178,13 +183,10 @@ pub fn Game.can_pick(self, pick: Pick) -> Bool {
   @number(pick) is not none
 }
 
-// The unnudged picks come first, and then the nudged ones by die, with −1 before +1.
 pub fn Game.legal_picks(self) -> List<Pick> {
   claim every pick: Pick { result.has(pick) == @can_pick(pick) }
 
-  slots = @free_slots()
-  nudged = slots.flat_map(slot => [Pick(slot, nudge: :down), Pick(slot, nudge: :up)])
-  slots.map(slot => Pick(slot)) + nudged.filter(pick => @can_pick(pick))
+  every_pick.filter(pick => @can_pick(pick))
 }
 
 // What this pick would do for the player whose turn it is.
@@ -256,6 +258,20 @@ pub spec fn Game.differs_only_in_later_rolls(self, other: Game) -> Bool {
   @hoops[0].ring == other.hoops[0].ring and @moves == other.moves and every i in 0..rolls_per_game {
     i * picks_per_roll > @moves.size or @rolls[i] == other.rolls[i]
   }
+}
+
+pub proof fn same_legal_picks(one: Game, other: Game) {
+  require every pick: Pick { one.can_pick(pick) == other.can_pick(pick) }
+  claim one.legal_picks() == other.legal_picks()
+
+  same_picks_among(one, other, every_pick)
+}
+
+proof fn same_picks_among(one: Game, other: Game, picks: [Pick]) {
+  require every pick: Pick { one.can_pick(pick) == other.can_pick(pick) }
+  claim picks.filter(pick => one.can_pick(pick)) == picks.filter(pick => other.can_pick(pick))
+
+  if not picks.is_empty() { same_picks_among(one, other, picks[..picks.size - 1]) }
 }
 
 // How many of these moves took a die from the left of this place.

@@ -31,7 +31,7 @@ pub fn taken_as(die: Die, nudge: Nudge?, held: NudgeCount) -> Die? {
 
 // How many nudges a player holds after their own pick.
 pub fn held_after(held: NudgeCount, nudge: Nudge?, outcome: Outcome) -> NudgeCount {
-  require nudge is none or held > 0
+  proved require nudge is none or held > 0
 
   if nudge is not none { return held - 1 }
   if outcome is :snaps(_) { min(held + 1, most_nudges) } else { held }

@@ -29,14 +29,18 @@ pub fn Record.replay(self) -> Game {
   claim every seat: Seat { result.hoop(seat).ring == @ring }
   claim result.has_rolls(@rolls)
 
+  // A saved game comes back just as it was played, with its hoops and its nudges.
+  claim identical(result, playing(@ring, @rolls, @picks))
+
   // Coming back to a game neither loses a pick, changes one nor adds one.
-  claim if are_legal(@picks) { result.has_picks(@picks) }
+  claim if @is_legal() { result.has_picks(@picks) }
 
   var game = Game(@ring, @rolls)
   for at, pick in @picks {
     invariant every seat: Seat { game.hoop(seat).ring == @ring }
     invariant game.has_rolls(@rolls)
-    invariant if are_legal(@picks) { game.has_picks(@picks[..at]) }
+    invariant identical(game, playing(@ring, @rolls, @picks[..at]))
+    invariant if @is_legal() { game.has_picks(@picks[..at]) }
 
     _ = game.pick(pick)
   }
@@ -44,10 +48,23 @@ pub fn Record.replay(self) -> Game {
   game
 }
 
-// There are at most 50 picks, and none takes a die that has gone from its roll.
-spec fn are_legal(picks: [Pick]) -> Bool {
-  picks.size <= 50 and every later in 0..picks.size {
-    every earlier in later - later % 5..later { picks[earlier].slot != picks[later].slot }
+// What a new game becomes as these picks are tried on it, one after another.
+spec fn playing(ring: Ring, rolls: Rolls, picks: [Pick]) -> Game {
+  last = picks.last() else return Game(ring, rolls)
+  after_trying(playing(ring, rolls, picks[..picks.size - 1]), last)
+}
+
+fn after_trying(take game: Game, pick: Pick) -> Game {
+  _ = game.pick(pick)
+  game
+}
+
+// There are at most 50 picks, none takes a die that has gone from its roll, and each nudge was one
+// that its player could make.
+spec fn Record.is_legal(self) -> Bool {
+  @picks.size <= 50 and every later, pick in @picks {
+    (pick.nudge is none or playing(@ring, @rolls, @picks[..later]).can_pick(pick))
+      and every earlier in later - later % 5..later { @picks[earlier].slot != pick.slot }
   }
 }
 

@@ -1,7 +1,7 @@
 // The computer's players. Each weighs what a pick gains for it against what the dice that it leaves
 // would gain for its opponent. None of them sees past the roll that's on the table.
 import json { Json }
-import ./game { Game, Pick, Seat, dice_per_roll, picks_per_roll }
+import ./game { Game, Pick, Roll, Seat, dice_per_roll, picks_per_roll, same_legal_picks }
 import ./hoop { Hoop, points_of }
 import ./nudge { Nudge, NudgeCount, Play, held_after, taken_as }
 import ./ring { Die }
@@ -44,9 +44,9 @@ pub fn Rival.choose(self, game: Game) -> Pick? {
   // No pick that a person could make weighs more.
   claim if result is some(chosen) and game.turn() is some(seat) {
     choice = choice_in(game, seat)
-    most = choice.weight(play_of(game, chosen), @foresight, @wariness)
+    most = choice.weight(play_of(game.roll(), chosen), @foresight, @wariness)
     every pick in game.legal_picks() {
-      choice.weight(play_of(game, pick), @foresight, @wariness) <= most
+      choice.weight(play_of(game.roll(), pick), @foresight, @wariness) <= most
     }
   }
 
@@ -65,14 +65,16 @@ pub fn Rival.choose(self, game: Game) -> Pick? {
   }
 
   prove identical(position.choice(), choice_in(game, seat))
+  prove game.legal_picks().has(Pick(game.free_slots()[0]))
+  prove every slot in game.free_slots() { position.dice.has(game.roll()[slot]) }
+  prove every pick in game.legal_picks() { position.choice().allows(play_of(game.roll(), pick)) }
 
   // Of picks that weigh the same, this takes the first.
-  game.legal_picks().max_by(pick => position.weight_for(self, play_of(game, pick)))
+  roll = game.roll()
+  game.legal_picks().max_by(pick => position.weight_for(self, play_of(roll, pick)))
 }
 
-fn play_of(game: Game, pick: Pick) -> Play {
-  Play { die: game.roll()[pick.slot], nudge: pick.nudge }
-}
+fn play_of(roll: Roll, pick: Pick) -> Play { Play { die: roll[pick.slot], nudge: pick.nudge } }
 
 spec fn final_score(game: Game, last_pick: Pick) -> Int {
   number = game.number(last_pick) else return 0
@@ -87,6 +89,10 @@ pub proof fn later_rolls_are_ignored(rival: Rival, one: Game, other: Game) {
   prove one.roll() == other.roll()
   prove one.free_slots() == other.free_slots()
   prove every seat: Seat { identical(one.hoop(seat), other.hoop(seat)) }
+  prove every seat: Seat { one.nudges(seat) == other.nudges(seat) }
+  prove every pick: Pick { one.can_pick(pick) == other.can_pick(pick) }
+
+  same_legal_picks(one, other)
 }
 
 fn Position.weight_for(self, rival: Rival, play: Play) -> Int {
@@ -141,6 +147,9 @@ fn Position.best_margin(self, foresight: Int, enough: Int?) -> Int {
 
     (gain, reply) = @weigh(play, foresight, best)
     margin = max(gain - reply, best else (gain - reply))
+    prove @choice().plays().has(play)
+    prove @choice().lead(play, foresight - 1) <= most
+    prove @choice().lead(play, foresight - 1) == gain - @choice().reply(play, foresight - 1)
     prove @choice().lead(play, foresight - 1) <= margin <= most
     if enough is some(least) and margin >= least { return margin }
     best = margin
