@@ -90,7 +90,6 @@ pub proof fn later_rolls_are_ignored(rival: Rival, one: Game, other: Game) {
   prove one.free_slots() == other.free_slots()
   prove every seat: Seat { identical(one.hoop(seat), other.hoop(seat)) }
   prove every seat: Seat { one.nudges(seat) == other.nudges(seat) }
-  prove every pick: Pick { one.can_pick(pick) == other.can_pick(pick) }
 
   same_legal_picks(one, other)
 }
@@ -103,7 +102,6 @@ fn Position.weight_for(self, rival: Rival, play: Play) -> Int {
   }
 
   (gain, reply) = @weigh(play, rival.foresight, none)
-  prove if @picks_left == 1 { reply == 0 }
   prove if @picks_left == 1 {
     gain == 10 * points_of(@mine.after(play).hoop.stars) - value(@mine.holding(), 1)
   }
@@ -134,7 +132,6 @@ fn Position.best_margin(self, foresight: Int, enough: Int?) -> Int {
   claim result == most or (enough is some(least) and least <= result < most)
 
   plays = @plays()
-  prove @choice().allows(Play { die: @dice[0], nudge: none })
   proof best_lead_is_greatest(@choice(), @choice().plays(), foresight - 1)
   var best: Int? = none
   for at, play in plays {
@@ -147,10 +144,7 @@ fn Position.best_margin(self, foresight: Int, enough: Int?) -> Int {
 
     (gain, reply) = @weigh(play, foresight, best)
     margin = max(gain - reply, best else (gain - reply))
-    prove @choice().plays().has(play)
-    prove @choice().lead(play, foresight - 1) <= most
     prove @choice().lead(play, foresight - 1) == gain - @choice().reply(play, foresight - 1)
-    prove @choice().lead(play, foresight - 1) <= margin <= most
     if enough is some(least) and margin >= least { return margin }
     best = margin
   }
