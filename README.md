@@ -4,9 +4,10 @@ A dice-drafting game for one or two people. Each die skips your thread around a 
 strands to earn points, and get back to your starting peg to bank them before the thread snaps.
 
 Point at a die to see what it would do, and click it, or press its number, to take it. A gold die
-closes your star, and a red one snaps your thread. **New game** offers three rivals or a friend, and
-rings of 9, 13 or 17 pegs. At the end, each player can save their star as an SVG picture. The
-browser keeps the game in progress, and the eight best stars.
+closes your star, and a red one snaps your thread. To take a die as one lower or higher, choose
+**−1** or **+1** first. **New game** offers three rivals or a friend, and rings of 9, 13 or 17 pegs.
+At the end, each player can save their star as an SVG picture. The browser keeps the game in
+progress, and the eight best stars.
 
 It's written in Stet, whose pages are experimental. It has been tried only in Chromium.
 
@@ -60,6 +61,10 @@ it prefers no nudge, then the first die, then −1.
 - A nudge button is gold when it would let the picker close.
 - A die says "Blocks" only if the waiting player picks again in this roll, and it's the only free die
   that they could close with, counting any nudge that they hold.
+- A die that has been taken shows the number that was rolled. The dice on the waiting player's rim
+  are never nudged.
+- After a new roll, the focused die has a preview, unless the pointer is on another or a tap left
+  the focus there.
 - Against a rival, the person always picks first.
 - A tap takes a die, so on a touch screen the player goes by its color, its caption and its route.
 
@@ -67,6 +72,7 @@ it prefers no nudge, then the first die, then −1.
 
 - Nudges outlast a reload and reach another tab. Games and stars from before there were nudges open
   with the same rings and scores, and an unfinished game goes on with three nudges each.
+- The page from before nudges can't read a game that this one has saved, though it reads the stars.
 - An illegal saved pick is skipped, and so is one with an illegal nudge. The later picks then go to
   the other player. The page itself never saves such a pick.
 - A rival's star isn't kept in the gallery. It can be saved only until the next game begins.
@@ -95,18 +101,28 @@ These hold for every ring and every run of dice, in any call that returns.
   as banked if it's between closed threads' strands, and otherwise as at risk. A score changes only
   when a thread closes, by the amount that the preview gave, and never falls. The bonuses are those
   of rule 4, and a new thread starts where rule 6 says.
+- **nudge.stet.** A nudge changes a die by exactly one, never past 1 or 6, and only for a player who
+  holds one.
 - **game.stet.** Turns alternate, and a game ends exactly when each player has had 25 picks. Until
-  then every free die can be taken, and there are at least two. No die is taken twice. Each die that
-  can be taken has a preview, and does what that says, to the picker's ring alone. A refused pick
-  changes nothing, and no pick changes the rolls. Each ring is just what its player's dice wound, and
-  each score is the sum of what their closing moves banked. The leader is whoever has banked more.
-- **rival.stet.** A rival chooses whenever a die is free, and only a die that it may take. No other
-  free die weighs more, as weighing.stet defines that: its own gain, less a share of the best that
-  you can then do, as far as it looks and never past the roll's fifth pick. Every rival gives your
-  reply some weight, and Arachne sees the whole roll. With the game's last pick, a rival banks the
-  most that it can. Its choice is the same whatever the later rolls are.
-- **record.stet.** A pick is added only to the very game that it was chosen in. A saved game
-  is played again with its own ring and dice, and with just its own picks if they're all legal.
+  then every free die can be taken, as it is or with any nudge that rule 7 allows, and there are at
+  least two. No die is taken twice. Each pick that can be made, nudged or not, has a preview, and does
+  what that says, to the picker's ring alone. A player begins with three nudges, and always holds from
+  zero to three. Only their own nudged pick or unnudged snap changes that, as rules 7 and 8 say.
+  A refused pick changes nothing, and no pick changes the rolls. Each ring is just what its player's
+  numbers wound, and each score is the sum of what their closing moves banked. The leader is whoever
+  has banked more.
+- **rival.stet.** A rival chooses whenever a die is free, and only a pick that a person could make.
+  No other such pick weighs more, as weighing.stet defines that: its own gain, less a share of the
+  best that you can then do, with both players' nudges, as far as it looks and never past the roll's
+  fifth pick. Every rival gives your reply some weight, and Arachne sees the whole roll. With the
+  game's last pick, a rival banks the most that it can, even if that takes a nudge. Its choice is the
+  same whatever the later rolls are.
+- **hints.stet.** The number that's found for "Closes with" is the only one that closes, and there's
+  one whenever any does. A nudge counts as gold exactly when some pick with it would close. The die
+  that's found for a number key winds that number, and there's one whenever any free die would.
+- **record.stet.** A pick is added only to the very game that it was chosen in. A saved game is played
+  again with its own ring and dice, to just the game that its picks made, nudges and all. If they're
+  all legal, none is lost or changed.
 - **keepsake.stet.** A player's star is the ring that they have in the saved game, with the same
   score. Once a new star is offered to the gallery, that has at most eight, with the highest first.
   A star is dropped only if the eight that stay score at least as much, and a gallery whose stars
@@ -135,10 +151,14 @@ is checked as it's read, and gives way to a new game or an empty gallery if it c
   tries again when it opens on that game, and before the next one begins. That the older of two tied
   stars stays ahead.
 - That the dice are fair, over 216,000 throws, and that a move plays no notes after **Mute**.
-- That the hints match the picks that could follow, in ten games on each ring.
+- That a game comes back from its saved text, and that games and stars from before nudges still open.
+- That "Blocks" and the dice on the rims match the picks that could follow, in ten games on each ring.
 - All else that the page shows and does: figures, drawings and the saved picture, through a whole
-  game on each ring; the chart, keys, double clicks, reloads, two tabs, full or damaged storage, and
-  the fit on five screens.
+  game on each ring; choosing and canceling a nudge, the chart, keys, double clicks, reloads, two
+  tabs, full or damaged storage, and the fit on five screens.
+
+Arachne's time was measured by hand, in Chromium. In ten positions with six different dice and three
+nudges each, it took at most 61 ms, or 231 ms with the processor slowed four times.
 
 The animations were only looked at. The notes for a move are tested, but nobody has listened to them.
 **Mute** lets the last move's notes ring out, which takes up to two seconds.
@@ -149,8 +169,8 @@ It's all in site/src.
 
 | Files | What they have |
 |-|-|
-| ring, thread, hoop, game, rival | The rules, and their claims |
-| weighing | What the rival's claims mean by a die's weight. The page never runs it |
+| ring, thread, hoop, nudge, game, rival | The rules, and their claims |
+| weighing | What the rival's claims mean by a pick's weight. The page never runs it |
 | record, keepsake | What's saved. It's dice and picks, so every score is worked out again by the rules |
 | hints, words, geometry, dyes, tune, poster | Plain functions for what's said, drawn and played |
 | session, best_stars, sound | The page's state |
