@@ -1,5 +1,8 @@
+.words { grid-area: words; font-size: 0.9rem; line-height: 1.35 }
+.last-roll { margin-bottom: 0.25rem; color: var(--gold); text-wrap: balance }
+
 /* The rows have fixed heights, so that the dice don't move under the pointer as the words change. */
-.commentary { grid-area: words; display: grid; grid-template-rows: 4.4rem 6rem; font-size: 0.9rem; line-height: 1.35 }
+.commentary { display: grid; grid-template-rows: 4.4rem 6rem }
 
 p { margin: 0 }
 .forecast { grid-area: 1 / 1; text-wrap: balance }
@@ -9,12 +12,14 @@ p { margin: 0 }
 
 /* On a small screen, a forecast takes the place of the moves, which screen readers still hear. */
 @media (width < 620px), (height < 520px), (width < 1100px) and (orientation: portrait) {
-  .commentary { grid-template-rows: minmax(2.8rem, auto); font-size: 0.85rem }
+  .words { font-size: 0.85rem }
+  .commentary { grid-template-rows: minmax(2.8rem, auto) }
   .moves { grid-area: 1 / 1 }
   .forecast + .moves { opacity: 0 }
 }
 
-/* Under the nudge buttons, there's room for just the last move. */
+/* Under the nudge buttons, there's room for just one sentence. */
 @media (height < 420px) {
   .moves p:not(:last-child) { display: none }
+  .words:has(.forecast) .last-roll { display: none }
 }

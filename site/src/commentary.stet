@@ -5,7 +5,12 @@ import ./session
 import ./words
 
 pub view Commentary() {
-  <div class="commentary"><Forecast/><LatestMoves/></div>
+  <div class="words">
+    if session.current.picks_left() <= picks_per_roll {
+      <p class="last-roll">"Last roll! A thread that's left open scores nothing."</p>
+    }
+    <div class="commentary"><Forecast/><LatestMoves/></div>
+  </div>
 }
 
 view Forecast() {
@@ -22,8 +27,6 @@ view Forecast() {
     <p class="forecast">
       "A die skips that many pegs. Cross strands for points, then land on your ★ peg to bank them."
     </p>
-  } else if session.current.picks_left() <= picks_per_roll {
-    <p class="forecast">"Last roll! A thread that's left open scores nothing."</p>
   }
 }
 

@@ -118,7 +118,7 @@ test "the last roll comes with a warning" {
   tab = open_game(44)
   expect not tab.is_visible(warning)
   take_dice(tab, [4])
-  expect tab.is_visible(warning)
+  expect tab.is_visible(warning) and tab.is_visible(css(".forecast"))
 }
 
 test "a whole game against the rival, with the sound on, takes 25 picks" {
