@@ -73,7 +73,7 @@ footer { display: flex; flex-wrap: wrap; align-items: center; justify-content: c
   footer { grid-column: 1 / -1; justify-content: space-between; margin-top: 0.5rem; font-size: 0.9rem }
 
   /* The ladder goes beside the hoop, with its title above its rungs. */
-  .ladder { display: grid; grid-template-columns: repeat(6, auto); align-self: start; gap: 1px; margin-top: 0.15rem }
+  .ladder { display: grid; grid-template-columns: repeat(6, auto); justify-content: stretch; align-self: start; gap: 1px; margin-top: 0.15rem }
   .ladder p { padding: 1px 0; font-size: 0.7rem; line-height: 1.15 }
   .ladder small { font-size: inherit }
   .ladder p:first-child { display: flex; grid-column: 1 / -1; gap: 0.3em }
