@@ -5,9 +5,9 @@ strands to earn points, and get back to your starting peg to bank them before th
 
 Point at a die to see what it would do, and click it, or press its number, to take it. A gold die
 closes your star, and a red one snaps your thread. To take a die as one lower or higher, choose
-**−1** or **+1** first. **New game** offers three rivals or a friend, and rings of 9, 13 or 17 pegs.
-At the end, each player can save their star as an SVG picture. The browser keeps the game in
-progress, and the eight best stars.
+**−1** or **+1** first. **Undo**, or the key U, takes a pick back. **New game** offers three rivals or
+a friend, and rings of 9, 13 or 17 pegs. At the end, each player can save their star as an SVG
+picture. The browser keeps the game in progress, and the eight best stars.
 
 It's written in Stet, whose pages are experimental. It has been tried only in Chromium.
 
@@ -67,6 +67,29 @@ it prefers no nudge, then the first die, then −1.
   the focus there.
 - Against a rival, the person always picks first.
 - A tap takes a die, so on a touch screen the player goes by its color, its caption and its route.
+
+### Undo
+
+- Between friends, **Undo** or U takes back the latest pick. Against a rival, it takes back your
+  latest pick, with any reply. A rival that is still choosing stops, and takes nothing.
+- The game is then as it was before that pick, and both players still get 25 picks. No nudge is
+  chosen, and no undone pick is still being animated.
+- Using it again takes back the pick before. Holding U down counts once. It costs nothing, and
+  there's no redo.
+- When no pick can be taken back, the button is dimmed, and neither it nor the key does anything.
+  Nor does the key behind a dialog.
+- An undo outlasts a reload and reaches another tab. Like a pick, it's dropped if another tab has
+  just changed the game.
+- An undone pick leaves no trace in a score, the chart, the gallery or a picture that's saved later.
+- The button is in the top bar, away from the dice and the nudges. On an upright phone it's in the
+  left corner, since the right is just above the dice on a hoop's rim.
+
+The ticket left these open:
+
+- A game's last pick can be undone too, until the next game begins. The game's stars then leave the
+  gallery until it ends again, and any that they pushed out come back. A picture that has already
+  been downloaded can't be called back.
+- The dice are never thrown again, so a player who undoes a roll's last pick has seen the next roll.
 
 ### Saving
 
