@@ -80,6 +80,23 @@ pub fn Record.add_pick(edit self, pick: Pick, seen: Record) {
   if self == seen { @picks.push(pick) }
 }
 
+// Takes back the latest pick that a person made, with any reply. Like a pick, it's dropped if
+// another tab has changed the game since `seen`.
+pub fn Record.undo(edit self, seen: Record) {
+  if self == seen and @latest_persons_pick() is some(at) { @picks.truncate(at) }
+}
+
+// Its place in `picks`. The game is played again to find it, since a saved pick may be illegal.
+fn Record.latest_persons_pick(self) -> Int? {
+  var game = Game(@ring, @rolls), latest: Int? = none
+  for at, pick in @picks {
+    is_persons_turn = @rival is none or game.turn() == :first
+    if game.pick(pick) and is_persons_turn { latest = at }
+  }
+
+  latest
+}
+
 pub fn Record.name(self, seat: Seat) -> Text {
   match (@rival, seat) {
     (some(_), :first) => "You"

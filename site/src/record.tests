@@ -43,6 +43,50 @@ test "a game comes back from its saved text just as it was played" (
   expect json.decode<Record>(json.encode(record)).replay() == game
 }
 
+test "each undo brings back the game that a person last picked in" (
+  ring: Ring,
+  rival: Rival?,
+  rolls: Rolls,
+  tries: [Pick?; 160],
+) {
+  // The model keeps a copy of the game from before each person's pick. A try of none is an undo.
+  var record = Record { ring, rival, rolls }, game = Game(ring, rolls), earlier = List<Game>()
+  for attempt in tries {
+    if attempt is some(pick) {
+      if rival is none or game.moves.size % 2 == 0 {
+        if game.can_pick(pick) { earlier.push(game) }
+      }
+
+      // Illegal picks are saved too, as they might be by hand.
+      _ = game.pick(pick)
+      record.add_pick(pick, copy record)
+    } else {
+      record.undo(copy record)
+      if earlier.pop() is some(before) { game = before }
+      expect record.replay() == game
+    }
+  }
+
+  for before in reverse earlier {
+    record.undo(copy record)
+    expect record.replay() == before
+  }
+}
+
+test "an undo takes back a pick that counted, and not one that was skipped" {
+  var record = record_with([Pick(2), Pick(3), Pick(3), Pick(5, nudge: :up)])
+  record.undo(copy record)
+  expect record.picks == [Pick(2)]
+}
+
+test "when two tabs undo the same pick, only the first counts" {
+  seen = record_with([Pick(0), Pick(1)])
+  var record = record_with([Pick(0), Pick(1)])
+  record.undo(seen)
+  record.undo(seen)
+  expect record.picks == [Pick(0)]
+}
+
 // The page saved these two before there were nudges.
 const old_game = `{"ring":"classic","rolls":[[5,4,4,3,5,1],[1,3,6,4,6,6],[6,5,4,6,1,3],[1,1,3,3,4,3],[3,2,3,6,5,6],[1,6,3,3,4,2],[2,6,3,3,1,1],[3,4,2,3,4,4],[6,3,2,4,6,6],[6,2,5,2,4,5]],"picks":[0,1,2,3,4,2,1,3,4,5,2,5,1,0,3,4,0,2,3,5,1,3,0,4,5,2,3,1,0,5,2,1,4,3,0,1,0,3,4,5,0,3,2,1,4,0,4,1,2,3]}`
 const old_shelf = `{"stars":[{"seat":"second","winder":"Moon","opponent":"Sun","ring":"classic","dice":[4,3,6,4,6,3,6,4,3,3,6,5,3,6,2,6,3,4,3,4,4,3,6,2,2]},{"seat":"first","winder":"Sun","opponent":"Moon","ring":"classic","dice":[5,4,5,3,6,4,5,6,1,3,2,3,6,3,1,3,1,2,3,4,6,2,6,4,5]}]}`
