@@ -1,6 +1,6 @@
 // What a player keeps of a game. Their dice are enough to wind their hoop again.
 import json { Json }
-import ./game { Seat }
+import ./game { Rolls, Seat }
 import ./hoop { Hoop, wound }
 import ./record { Record }
 import ./ring { Die, Ring }
@@ -43,14 +43,42 @@ pub fn Keepsake.credit(self) -> Text {
   "Wound by {@winder} against {@opponent}".replace("You", "you")
 }
 
+// The stars that a finished game offers to the shelf. A rival's isn't among them.
+fn peoples_stars(record: Record) -> List<Keepsake> {
+  if record.rival is not none { return [Keepsake(record, :first)] }
+  [Keepsake(record, :first), Keepsake(record, :second)]
+}
+
+// The last game to finish, which is known by its dice, and the shelf's stars without it.
+data LastGame { rolls: Rolls, stars_before: List<Keepsake> }
+
 // The highest score is first. Of two that tie, the older stays ahead.
-pub type Shelf { pub readonly stars: List<Keepsake> = [] }
+pub type Shelf { pub readonly stars: List<Keepsake> = [], last_game: LastGame? = none }
 pub Shelf is Json
 
 pub fn Shelf.new() -> Shelf { Shelf {} }
 
+pub fn Shelf.has_ending_of(self, record: Record) -> Bool { @last_game?.rolls == record.rolls }
+
+// Hangs up a game's stars if it's over. If an ending of it has been undone, that one's stars come
+// down, and any that they pushed out go back.
+pub fn Shelf.follow(edit self, record: Record) {
+  if @last_game is some(last) and last.rolls == record.rolls {
+    @stars = last.stars_before
+    @last_game = none
+  }
+
+  if not record.replay().is_over() { return }
+  offered = peoples_stars(record)
+
+  // The page from before Undo may have hung these already.
+  stars_before = @stars.filter(star => not offered.has(star))
+  @last_game = LastGame { rolls: record.rolls, stars_before }
+  for star in offered { @offer(star) }
+}
+
 // Two tabs can finish the same game, so a star that's already here isn't added again.
-pub fn Shelf.offer(edit self, star: Keepsake) {
+fn Shelf.offer(edit self, star: Keepsake) {
   spec before = old @stars
   claim if before.has(star) { @stars == before }
   claim if not before.has(star) {

@@ -2,7 +2,6 @@
 import storage
 import ./best_stars
 import ./game { Move, Pick, Roll, Slot, dice_per_roll, rolls_per_game }
-import ./keepsake { Keepsake }
 import ./nudge { Nudge }
 import ./record { Record }
 import ./ring { Ring }
@@ -60,7 +59,7 @@ task save_first_deal {
 
 pub fn start(ring: Ring, rival: Rival?) {
   // If saving the last game's stars has failed so far, this is the last chance.
-  keep_stars()
+  best_stars.follow(@setup)
   @saved.set(deal(ring, rival))
   @persons_aim = none
   cancel_nudge()
@@ -101,17 +100,11 @@ fn play(chosen: Pick) {
   if @current.moves.last() is some(move) { show_move(@current.moves.size - 1, move) }
 }
 
-// This runs at the last pick, and also when the page opens on a finished game.
-task hang_up_stars {
+// This also runs when the page opens, in case the browser stopped just after saving the game.
+task keep_gallery_in_step {
   restart on @setup
 
-  keep_stars()
-}
-
-fn keep_stars() {
-  if not @current.is_over() { return }
-  best_stars.offer(Keepsake(@setup, :first))
-  if @setup.rival is none { best_stars.offer(Keepsake(@setup, :second)) }
+  best_stars.follow(@setup)
 }
 
 action show_move(place: Int, move: Move) {
