@@ -42,7 +42,13 @@ main {
 /* On a phone, the dice are under the thumb, with the first player's hoop just above them. */
 @media (width < 620px) {
   .page { padding: 0.4rem 0.75rem }
-  h1 { font-size: 1.15rem }
+  h1 { margin-right: auto; font-size: 1.15rem }
   main { grid-template: "second" "first" "middle" / minmax(0, 1fr); align-content: start; gap: 0.3rem; padding-block: 0.2rem }
   main.over { grid-template-areas: "middle" "first" "second"; gap: 1.5rem }
+}
+
+@media (width < 380px) {
+  header { gap: 0.2rem }
+  h1 img { display: none }
+  .tools button { padding-inline: 0.6rem }
 }

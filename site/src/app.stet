@@ -11,6 +11,7 @@ import ./results { Results }
 import ./session
 import ./sound
 import ./tray { Tray }
+import ./undo_button { UndoButton }
 
 // Dice are thrown only to deal a whole game, so a rival's choice is never left to chance.
 claim never uses Random except [session.deal]
@@ -18,7 +19,7 @@ claim never uses Random except [session.deal]
 with sound.Speaker = sound.BrowserSpeaker {}
 
 type Popup = new_game | rules | gallery
-type Shortcut = take_die(Int) | nudge(Nudge) | cancel_nudge | open(Popup)
+type Shortcut = take_die(Int) | nudge(Nudge) | cancel_nudge | undo | open(Popup)
 
 var popup: Popup? = none
 var listener = shortcuts.Listener()
@@ -32,6 +33,7 @@ fn commands() -> List<shortcuts.Command<Shortcut>> {
     shortcuts.Command { id: Shortcut.nudge(:up), label: "Nudge up", keys: "shift+plus" },
     shortcuts.Command { id: Shortcut.nudge(:up), label: "Nudge up", keys: "=" },
     shortcuts.Command { id: Shortcut.cancel_nudge, label: "Cancel the nudge", keys: "escape" },
+    shortcuts.Command { id: Shortcut.undo, label: "Undo", keys: "u" },
   ]
   for number in 1..=6 {
     all.push(shortcuts.Command {
@@ -45,7 +47,7 @@ fn commands() -> List<shortcuts.Command<Shortcut>> {
 }
 
 fn press(event: KeyEvent) {
-  // A key that's held down would go on taking dice that the player hasn't seen.
+  // A key that's held down would go on taking dice that the player hasn't seen, or undoing picks.
   if event.repeat { return }
   shortcut = @listener.press(event, commands()) else return
   match shortcut {
@@ -54,6 +56,7 @@ fn press(event: KeyEvent) {
     )
     :nudge(way) => session.toggle_nudge(way)
     :cancel_nudge => session.cancel_nudge()
+    :undo => session.undo()
     :open(wanted) => @popup = wanted
   }
 }
@@ -84,6 +87,7 @@ view Page() {
 view TopBar() {
   <header>
     <h1><img src="/star.svg" alt=""/>"Peg Star Dice"</h1>
+    <UndoButton/>
     <div class="tools">
       <Tool label="How to play" on.click={@popup = :rules}><Icon name={icons.book_open}/></Tool>
       <Tool label="Best stars" on.click={@popup = :gallery}><Icon name={icons.sparkles}/></Tool>

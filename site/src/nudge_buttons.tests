@@ -1,14 +1,12 @@
 import json
-import test_tabs { BrowserTab, css, open_tab, wait }
+import test_tabs { css, open_tab, wait }
 import ./game { Pick }
 import ./helpers { drafted }
-import ./pages { faces, nudges, open_game, open_record, points, saved_game, take_dice }
+import ./pages { chosen, faces, nudges, open_game, open_record, points, saved_game, take_dice }
 import ./record { Record }
 import ./rival { Rival }
 
 with test_tabs
-
-fn chosen(tab: BrowserTab) -> List<Text> { tab.texts(css("[aria-pressed='true']")) }
 
 test "a nudge changes the dice until it's canceled or spent" {
   tab = open_game(0, rolls: [[1, 2, 3, 4, 5, 6]])

@@ -44,6 +44,8 @@ pub fn points(tab: BrowserTab) -> List<Text> { tab.texts(css(".player dd")) }
 
 pub fn nudges(tab: BrowserTab) -> List<Text> { tab.texts(css(".nudges")) }
 
+pub fn chosen(tab: BrowserTab) -> List<Text> { tab.texts(css("[aria-pressed='true']")) }
+
 // The numbers on the dice that can be taken, from left to right.
 pub fn faces(tab: BrowserTab) -> List<Int> {
   List

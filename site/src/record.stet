@@ -80,6 +80,8 @@ pub fn Record.add_pick(edit self, pick: Pick, seen: Record) {
   if self == seen { @picks.push(pick) }
 }
 
+pub fn Record.can_undo(self) -> Bool { @latest_persons_pick() is not none }
+
 // Takes back the latest pick that a person made, with any reply. Like a pick, it's dropped if
 // another tab has changed the game since `seen`.
 pub fn Record.undo(edit self, seen: Record) {

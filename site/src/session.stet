@@ -34,6 +34,8 @@ pub live chosen_nudge = if @is_rivals_turn { @rivals_aim?.nudge } else { @person
 pub live can_nudge =
   not @is_rivals_turn and @current.turn() is some(seat) and @current.nudges(seat) > 0
 
+pub live can_undo = @setup.can_undo()
+
 // The moves that are still being animated, by their place in the game. Any tab can replace the
 // game, and its moves then go with it.
 var shown_moves = Map<Int, Move>()
@@ -98,6 +100,17 @@ fn play(chosen: Pick) {
   if @persons_aim == chosen.slot { @persons_aim = none }
   if @current.roll_index() != roll_index { let_dice_settle() }
   if @current.moves.last() is some(move) { show_move(@current.moves.size - 1, move) }
+}
+
+pub fn undo() {
+  // The dice that come back, and those that are still to come, aren't thrown again.
+  claim never uses Random
+
+  if not @can_undo { return }
+  seen = @setup
+  @saved.change(it => it.undo(seen))
+  cancel_nudge()
+  let_dice_settle.stop()
 }
 
 // This also runs when the page opens, in case the browser stopped just after saving the game.

@@ -1,0 +1,165 @@
+import json
+import test_tabs { BrowserTab, css, open_tab, wait }
+import ./game { Pick, Roll }
+import ./helpers { drafted }
+import ./pages { chosen, faces, nudges, open_game, open_record, points, saved_game, take_dice }
+import ./record { Record }
+
+with test_tabs
+
+const one_to_six: List<Roll> = [[1, 2, 3, 4, 5, 6]]
+
+fn is_dimmed(tab: BrowserTab) -> Bool { tab.attribute("Undo", "aria-disabled") == "true" }
+
+fn press_keys(tab: BrowserTab, keys: [Str]) {
+  for key in keys { tab.press(key) }
+}
+
+test "between friends, each undo takes back one pick, until none is left" {
+  tab = open_game(0, rolls: one_to_six)
+  at_first = tab.screen()
+  tab.press("u")
+  expect is_dimmed(tab) and tab.screen() == at_first
+
+  press_keys(tab, ["4", "2"])
+  tab.click("Undo")
+  expect tab.is_visible("Moon, take a die") and faces(tab) == [1, 2, 3, 5, 6]
+  expect tab.count(css(".seat-second .strand")) == 0
+  expect tab.texts(css(".picks")) == ["24 picks left", "25 picks left"]
+  expect tab.attribute(css(".seat-first .strand"), "d") == "M0.0,-100.0 L66.3,74.9"
+  expect tab.texts(css(".moves p")) == ["Sun took a 4."] and not is_dimmed(tab)
+
+  tab.click("Undo")
+  expect tab.is_visible("Sun, take a die") and faces(tab) == [1, 2, 3, 4, 5, 6]
+  expect is_dimmed(tab) and tab.is_focused("Undo") and tab.screen() == at_first
+}
+
+test "a dimmed Undo doesn't even cancel a nudge" {
+  tab = open_game(0)
+  press_keys(tab, ["+", "u"])
+  tab.fire_event("Undo", "click")
+  expect chosen(tab) == ["+1"]
+}
+
+test "an undone star gives back its nudge and its hints, after a reload and in another tab" {
+  tab = open_record(drafted([4; 4], [1; 4], [6, 1, 1]))
+  other = open_tab("/")
+  press_keys(tab, ["-", "5"])
+  other.press("+")
+  expect points(tab) == ["0", "11", "0", "0"]
+  tab.click("Undo")
+  if each(false, true) { tab.reload() }
+  for shown in [tab, other] {
+    expect points(shown) == ["3", "0", "0", "0"] and nudges(shown) == ["3 nudges", "3 nudges"]
+    expect shown.texts(css(".seat-first .needed")) == ["Closes with a 5"]
+    expect faces(shown) == [6, 1, 1] and chosen(shown) == []
+    expect shown.texts(css(".nudge-buttons .closes")) == ["−1"]
+  }
+}
+
+test "an undone snap restores the thread, takes its nudge away again and stops falling" {
+  tab = open_game(0, rolls: one_to_six)
+  press_keys(tab, ["+", "5", "1", "6"])
+  expect nudges(tab) == ["3 nudges", "3 nudges"] and tab.count(css(".scrap")) == 1
+  wait(each(0s, 3s))
+  tab.click("Undo")
+  expect tab.attribute(css(".seat-first .strand"), "d") == "M0.0,-100.0 L23.9,97.1"
+  expect tab.attribute(css(".seat-first .start"), "transform") == "translate(0 -100)"
+  expect nudges(tab) == ["2 nudges", "3 nudges"]
+  expect tab.count(css(".scrap, .flourish.snaps")) == 0
+}
+
+test "against a rival, one undo takes back your pick and the reply" {
+  tab = open_record(Record { ..drafted([1; 5], [3; 5], [1, 5, 1, 1, 2, 2]), rival: :bobbin })
+  take_dice(tab, [0])
+  expect points(tab)[2..] == ["0", "15"]
+  tab.click("Undo")
+  expect tab.is_visible("Take a die") and faces(tab) == [1, 5, 1, 1, 2, 2]
+  expect points(tab)[2..] == ["3", "0"]
+  take_dice(tab, [0])
+  expect points(tab)[2..] == ["0", "15"]
+}
+
+test "a rival that's still choosing stops, in every tab, and takes nothing" {
+  tab = open_game(0, rolls: one_to_six, rival: :tassel)
+  other = open_tab("/")
+  tab.press("3")
+  wait(3s)
+  tab.press("6")
+  (pause, dice_shown) = each((500ms, 0), (1200ms, 1))
+  wait(pause)
+  expect tab.is_visible("Tassel is choosing…") and tab.count(css(".lifted")) == dice_shown
+  tab.press("u")
+  for delay in [0s, 10s] {
+    wait(delay)
+    for shown in [tab, other] {
+      expect shown.is_visible("Take a die") and faces(shown) == [2, 4, 5, 6]
+      expect shown.count(css(".lifted")) == 0
+    }
+  }
+
+  // It begins its next turn afresh.
+  tab.press("2")
+  expect tab.is_visible("Tassel is choosing…") and tab.count(css(".lifted")) == 0
+}
+
+test "U does nothing behind a dialog, counts once when it's held, and cancels a nudge" {
+  tab = open_game(0, rolls: one_to_six)
+  press_keys(tab, ["4", "2", "+", "?", "u"])
+  tab.click("Got it")
+  expect saved_game(tab).picks == [Pick(3), Pick(1)] and chosen(tab) == ["+1"]
+  tab.key_down("u")
+  wait(1s)
+  tab.key_repeat("u")
+  tab.key_up("u")
+  expect faces(tab) == [1, 2, 3, 5, 6] and chosen(tab) == []
+}
+
+test "holding Enter on Undo counts once too" {
+  tab = open_game(3)
+  tab.focus("Undo")
+  tab.key_down("enter")
+  wait(1s)
+  tab.key_repeat("enter")
+  expect saved_game(tab).picks.size == 2
+}
+
+test "an undo brings back the last roll, ready to pick from, and the next is thrown the same" {
+  tab = open_game(4)
+  press_keys(tab, ["4", "u"])
+  expect tab.is_visible("Roll 1 of 10") and faces(tab) == [4, 1]
+  tab.press("1")
+  expect tab.is_visible("Roll 2 of 10") and faces(tab) == [6, 4, 5, 5, 1, 2]
+}
+
+test "an undo is dropped if another tab has just changed the game" {
+  tab = open_game(2)
+  game = saved_game(tab)
+  changed = each(
+    Record { ..game, picks: game.picks + [Pick(5)] },
+    Record { ..game, picks: game.picks[..1] },
+    Record { ..game, ring: :tight },
+  )
+  tab.store(:local, "game", json.encode(changed), is_heard: false)
+  tab.click("Undo")
+  expect saved_game(tab) == changed
+}
+
+test "Undo suits a thumb, and is a thumb's width from every die and nudge" {
+  set_time_limit(120s)
+  (width, height) = each((320, 568), (375, 667), (390, 844), (667, 375), (844, 390), (1366, 650))
+
+  // Moon is to pick, with a die on the rim at the top of its hoop and more to the left of that.
+  tab = open_record(drafted([1, 1], [5], [6, 5, 4]))
+  tab.resize(width, height)
+  wait(1s)
+  undo = tab.bounding_box("Undo")
+  expect min(undo.width, undo.height) >= 44.0
+  expect min(undo.x, undo.y) >= 0.0 and undo.x + undo.width <= F64(width)
+  expect not tab.overflows_horizontally(css("html"))
+  expect not tab.bounding_boxes(css("h1, .tools")).any(box => box.overlaps(undo))
+  for box in tab.bounding_boxes(css(".die, .landing, .nudge-buttons button")) {
+    across = max(box.x - undo.x - undo.width, undo.x - box.x - box.width)
+    expect max(across, box.y - undo.y - undo.height) >= 44.0
+  }
+}
