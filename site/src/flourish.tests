@@ -48,3 +48,24 @@ test "whatever another tab saves, a flourish stays just if its move is still in 
   tab.store(:local, "game", json.encode(saved))
   expect tab.count(css(".flourish")) == if has_move { 1 } else { 0 }
 }
+
+test "a pick that's undone and made again plays for its whole time" {
+  tab = open_game(8)
+  tab.press("5")
+  wait(1500ms)
+  tab.press("u")
+  expect tab.count(css(".flourish")) == 0
+  tab.press("5")
+  wait(1500ms)
+  expect tab.texts(css(".flourish")) == ["★ 11"]
+  wait(1s)
+  expect tab.count(css(".flourish")) == 0
+}
+
+test "a pick that's dropped for another tab's undo doesn't play an earlier move again" {
+  tab = open_game(9)
+  game = saved_game(tab)
+  tab.store(:local, "game", json.encode(Record { ..game, picks: game.picks[..8] }), is_heard: false)
+  tab.click(css("#die-4"))
+  expect saved_game(tab).picks.size == 8 and tab.count(css(".flourish")) == 0
+}

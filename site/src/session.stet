@@ -37,8 +37,9 @@ pub live can_nudge =
 pub live can_undo = @setup.can_undo()
 
 // The moves that are still being animated, by their place in the game. Any tab can replace the
-// game, and its moves then go with it.
+// game or undo a pick, and the moves then go with it.
 var shown_moves = Map<Int, Move>()
+var times_shown = Map<Int, Int>()
 pub live fresh_moves = @shown_moves.filter((place, move) => @current.moves.get(place) == move)
 
 fn deal(ring: Ring, rival: Rival?) -> Record {
@@ -94,12 +95,16 @@ fn play(chosen: Pick) {
   // No pick throws the dice that are still to come again.
   claim never uses Random
 
-  (seen, roll_index) = (@setup, @current.roll_index())
+  (seen, roll_index, moves_before) = (@setup, @current.roll_index(), @current.moves.size)
   @saved.change(it => it.add_pick(chosen, seen))
   cancel_nudge()
   if @persons_aim == chosen.slot { @persons_aim = none }
   if @current.roll_index() != roll_index { let_dice_settle() }
-  if @current.moves.last() is some(move) { show_move(@current.moves.size - 1, move) }
+
+  // If another tab has just undone a pick, the last move is an old one.
+  if @current.moves.size > moves_before and @current.moves.last() is some(move) {
+    show_move(@current.moves.size - 1, move)
+  }
 }
 
 pub fn undo() {
@@ -125,8 +130,12 @@ action show_move(place: Int, move: Move) {
 
   sound.play(move.step)
   @shown_moves[place] = move
+  showing = (@times_shown.get(place) else 0) + 1
+  @times_shown[place] = showing
   await sleep(2s)
-  @shown_moves.retain((other, _) => other != place)
+
+  // After an undo, a newer move may be playing in this place.
+  if @times_shown.get(place) == showing { @shown_moves.retain((other, _) => other != place) }
 }
 
 // Without this pause, a double click that brings new dice would take one of them too.
