@@ -1,12 +1,18 @@
-import json
+import json { Json }
 import test_tabs { BrowserTab, css, open_tab, wait }
+import ./game { Pick }
 import ./helpers { seeded_record }
-import ./keepsake { Shelf }
-import ./pages { open_game, open_record, take_dice, whole_game }
+import ./keepsake { Keepsake, Shelf }
+import ./pages { open_game, open_record, saved_game, take_dice, whole_game }
+import ./record { Record }
 import ./ring { Ring }
 import ./rival { Rival }
 
 with test_tabs
+
+// This is all that the page from before Undo saved.
+data OldShelf { stars: List<Keepsake> }
+OldShelf is Json
 
 test "the gallery says when it's empty" {
   tab = open_tab("/")
@@ -113,6 +119,96 @@ test "whenever there's room, a finished game's stars are saved" {
   tab.click("Play again")
   tab.click("Roll the dice")
   expect saved_winders(tab) == people
+}
+
+test "an undone ending leaves no trace in the scores, the chart, the gallery or a picture" {
+  // Moon closes a triangle with the last pick, and then takes the other die instead.
+  tab = open_game(49, rolls: whole_game)
+  other = open_tab("/")
+  take_dice(tab, [4])
+  expect saved_winders(tab) == ["Sun", "Moon"]
+  tab.press("u")
+  expect other.is_visible("Moon, take a die") and saved_winders(tab) == []
+  if each(false, true) { tab.reload() }
+  tab.press("1")
+  expect tab.texts(css(".banked dd")) == ["11", "0"]
+  expect tab.attribute(css(".seat-second .kept"), "d") == "M0,100 H250"
+  tab.click(css(".seat-second .save"))
+  expect tab.downloads()[0].text().contains(">0 points")
+  other.click("Best stars")
+  expect other.texts(css("dialog h3")) == ["Casopix, 11 points", "Casopea, 0 points"]
+}
+
+test "a star that an undone ending pushed out of a full gallery comes back" {
+  tab = open_game(48, rolls: whole_game, rival: :bobbin)
+  stars = List.filled_by(8, i => Keepsake {
+    seat: :first,
+    winder: "{i}",
+    opponent: "Moon",
+    ring: :classic,
+    dice: [3, 3, 4],
+  })
+
+  tab.store(:local, "shelf", json.encode(OldShelf { stars }))
+  take_dice(tab, [3])
+  expect saved_winders(tab) == ["You", "0", "1", "2", "3", "4", "5", "6"]
+  tab.reload()
+  tab.click("Undo")
+  expect tab.texts(css(".picks")) == ["1 pick left", "1 pick left"]
+  expect saved_winders(tab) == ["0", "1", "2", "3", "4", "5", "6", "7"]
+}
+
+test "an undo takes down stars that the page from before Undo hung up" {
+  tab = open_game(50, rolls: whole_game)
+  stars = json.decode<Shelf>(tab.stored(:local, "shelf") else "").stars
+  tab.store(:local, "shelf", json.encode(OldShelf { stars }))
+  if each(false, true) { tab.reload() }
+  expect saved_winders(tab) == ["Sun", "Moon"]
+  tab.click("Undo")
+  expect saved_winders(tab) == []
+}
+
+test "an undone ending's stars come down even if the browser stopped just after the undo" {
+  tab = open_game(50, rolls: whole_game)
+  game = saved_game(tab)
+  tab.store(
+    :local,
+    "game",
+    json.encode(Record { ..game, picks: game.picks[..49] }),
+    is_heard: false,
+  )
+  expect saved_winders(tab) == ["Sun", "Moon"]
+  tab.reload()
+  expect saved_winders(tab) == []
+}
+
+test "an undone ending's stars come down once there's room to save that" {
+  tab = open_game(50, rolls: whole_game)
+  tab.set_storage_full(true)
+  tab.click("Undo")
+  tab.set_storage_full(false)
+  tab.click("New game")
+  tab.click("Roll the dice")
+  expect saved_winders(tab) == []
+}
+
+test "a new game keeps the last one's stars just if it's over, though another tab just changed that" {
+  is_over = each(false, true)
+  tab = open_game(if is_over { 49 } else { 50 }, rolls: whole_game)
+  game = saved_game(tab)
+  picks = if is_over { game.picks + [Pick(4)] } else { game.picks[..49] }
+  tab.store(:local, "game", json.encode(Record { ..game, picks }), is_heard: false)
+  tab.click("New game")
+  tab.click("Roll the dice")
+  expect saved_winders(tab).size == if is_over { 2 } else { 0 }
+}
+
+test "an undo that's dropped for another tab's new game leaves the stars up" {
+  tab = open_game(50, rolls: whole_game)
+  next_game = Record { ..seeded_record(:classic, 1), picks: [] }
+  tab.store(:local, "game", json.encode(next_game), is_heard: false)
+  tab.click("Undo")
+  expect saved_game(tab) == next_game and saved_winders(tab) == ["Sun", "Moon"]
 }
 
 fn saved_winders(tab: BrowserTab) -> List<Text> {

@@ -62,7 +62,7 @@ task save_first_deal {
 
 pub fn start(ring: Ring, rival: Rival?) {
   // If saving the last game's stars has failed so far, this is the last chance.
-  best_stars.follow(@setup)
+  keep_stars()
   @saved.set(deal(ring, rival))
   @persons_aim = none
   cancel_nudge()
@@ -113,6 +113,9 @@ pub fn undo() {
 
   if not @can_undo { return }
   seen = @setup
+
+  // A tab with the page from before Undo may have saved the stars, but not which game they're from.
+  keep_stars()
   @saved.change(it => it.undo(seen))
   cancel_nudge()
   let_dice_settle.stop()
@@ -122,6 +125,12 @@ pub fn undo() {
 task keep_gallery_in_step {
   restart on @setup
 
+  best_stars.follow(@setup)
+}
+
+fn keep_stars() {
+  // Another tab may have just undone the last pick.
+  @saved.read_again()
   best_stars.follow(@setup)
 }
 
