@@ -1,7 +1,7 @@
 import json
 import test_tabs { BrowserTab, css, open_tab, wait }
 import ./game { Pick, Roll }
-import ./helpers { drafted }
+import ./helpers { drafted, seeded_record }
 import ./pages { chosen, faces, nudges, open_game, open_record, points, saved_game, take_dice }
 import ./record { Record }
 
@@ -143,6 +143,39 @@ test "an undo is dropped if another tab has just changed the game" {
   tab.store(:local, "game", json.encode(changed), is_heard: false)
   tab.click("Undo")
   expect saved_game(tab) == changed
+}
+
+test "an undo takes back just one pick when the browser can't save the game" {
+  tab = open_game(0, rolls: one_to_six)
+  tab.press("4")
+  tab.set_storage_full(true)
+  press_keys(tab, ["2", "1", "6"])
+  tab.set_storage_full(each(true, false))
+  tab.press("u")
+  expect faces(tab) == [3, 5, 6]
+  tab.press("u")
+  expect faces(tab) == [1, 3, 5, 6]
+}
+
+test "a whole game can be undone, and the page shows just what it did before each pick" {
+  set_time_limit(120s)
+  record = seeded_record(:wide, 1)
+  tab = open_record(Record { ..record, picks: [] })
+  var screens = List<Text>()
+  for pick in record.picks {
+    screens.push(tab.screen())
+    if pick.nudge is some(way) { tab.fire_event(way.label, "click") }
+    tab.fire_event(css("#die-{pick.slot}"), "click")
+    wait(3s)
+  }
+
+  expect tab.is_visible("Play again")
+  for before in reverse screens {
+    tab.press("u")
+    expect tab.screen() == before
+  }
+
+  expect is_dimmed(tab) and saved_game(tab) == Record { ..record, picks: [] }
 }
 
 test "Undo suits a thumb, and is a thumb's width from every die and nudge" {
