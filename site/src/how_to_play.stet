@@ -27,23 +27,30 @@ pub view HowToPlay(on.close) {
         "Repeat any strand on your ring, in either direction, and your open thread is lost with its points."
       </Rule>
     </ol>
-    <h3>"Nudge"</h3>
-    <p class="nudging">
-      "You begin with three nudges. Choose −1 or +1 to spend one, and take a die as one lower or one "
-      "higher, never past 1 or 6. A button is gold when it would let you close. A snap on an unnudged "
-      "die gives you a nudge back, up to three. Leftover nudges score nothing."
-    </p>
+    <h3>"Threads and stars"</h3>
     <p>
       "After a close or a snap, a new thread starts one peg further on. Closed stars stay on your ring "
       "to be crossed. A thread that's still open at the end scores nothing. "
       "A die that says “Blocks” is the only one left that would close the other player's star, "
       "counting any nudge that they hold."
     </p>
+    <h3>"Nudge"</h3>
+    <p>
+      "You begin with three nudges. Choose −1 or +1 to see the dice as one lower or one higher, never "
+      "past 1 or 6. The nudge is spent only when you take one of them. A button is gold when it would "
+      "let you close. A snap on an unnudged die gives you a nudge back, up to three. Leftover nudges "
+      "score nothing."
+    </p>
+    <h3>"Undo"</h3>
+    <p>
+      "Undo, at the top of the page, takes back the latest pick. Against a rival, it takes back your "
+      "latest pick, with any reply. Use it again to go further back. It costs nothing, and there's no redo."
+    </p>
     <footer>
       <p class="keys wide-only">
         <KeyCaps keys="1"/>" to "<KeyCaps keys="6"/>" take a die, "
         <KeyCaps keys="-"/>" and "<KeyCaps keys="plus"/>" choose a nudge, "
-        <KeyCaps keys="escape"/>" cancels it, "
+        <KeyCaps keys="escape"/>" cancels it, "<KeyCaps keys="u"/>" undoes a pick, "
         <KeyCaps keys="n"/>" sets up a game, and "<KeyCaps keys="?"/>" shows this."
       </p>
       <button class="primary" on.click={on.close()}>"Got it"</button>
