@@ -96,6 +96,8 @@ The ticket left these open:
 - Nudges outlast a reload and reach another tab. Games and stars from before there were nudges open
   with the same rings and scores, and an unfinished game goes on with three nudges each.
 - The page from before nudges can't read a game that this one has saved, though it reads the stars.
+- The gallery also saves what it held before the last game ended, for an undo to bring back. The page
+  from before Undo reads the gallery but doesn't keep that, so a star that it pushed out stays out.
 - An illegal saved pick is skipped, and so is one with an illegal nudge. The later picks then go to
   the other player. The page itself never saves such a pick.
 - A rival's star isn't kept in the gallery. It can be saved only until the next game begins.
@@ -145,14 +147,19 @@ These hold for every ring and every run of dice, in any call that returns.
   that's found for a number key winds that number, and there's one whenever any free die would.
 - **record.stet.** A pick is added only to the very game that it was chosen in. A saved game is played
   again with its own ring and dice, to just the game that its picks made, nudges and all. If they're
-  all legal, none is lost or changed.
+  all legal, none is lost or changed. An undo is possible exactly when a pick has been made, and
+  applies only to the very game that was seen. It takes back just the latest move, or two if that was
+  a rival's, and never leaves a rival to pick. The saved game is then one that it has been before,
+  with the same ring, rival and dice, so all of game.stet's rules hold of it, 25 picks each included.
 - **keepsake.stet.** A player's star is the ring that they have in the saved game, with the same
   score. Once a new star is offered to the gallery, that has at most eight, with the highest first.
-  A star is dropped only if the eight that stay score at least as much, and a gallery whose stars
-  all differ never gets one twice.
+  An offer drops a star only if the eight that stay score at least as much, and a gallery whose
+  stars all differ never gets one twice. An unfinished game that has never ended leaves the stars as
+  they are. If the gallery is told of a game's end and then of an undo, it has just the stars that it
+  had before, in order, unless it already had one of that game's.
 
 The compiler also checks that the page's code draws random numbers only to deal a whole game, and
-never while it saves a pick or takes a rival's turn.
+never while it saves a pick, undoes one or takes a rival's turn.
 
 ### Where the proofs stop
 
@@ -173,6 +180,11 @@ is checked as it's read, and gives way to a new game or an empty gallery if it c
 - That the gallery keeps only people's stars from finished games. If saving them fails, the page
   tries again when it opens on that game, and before the next one begins. That the older of two tied
   stars stays ahead.
+- That the page tells the gallery of an undo, even with two tabs, full storage or a reload between.
+  That the scores, the chart and the saved picture show no undone pick.
+- That after each undo of a whole game, the page says just what it did before that pick. That an undo
+  stops a rival, cancels a nudge and ends the undone animation, and that the button is at least 44
+  pixels each way and as far from every die and nudge, on six screens.
 - That the dice are fair, over 216,000 throws, and that a move plays no notes after **Mute**.
 - That a game comes back from its saved text, and that games and stars from before nudges still open.
 - That "Blocks" and the dice on the rims match the picks that could follow, in ten games on each ring.
@@ -184,7 +196,7 @@ Arachne's time was measured by hand, in Chromium. In ten positions with six diff
 nudges each, it took at most 61 ms, or 231 ms with the processor slowed four times.
 
 The animations were only looked at. The notes for a move are tested, but nobody has listened to them.
-**Mute** lets the last move's notes ring out, which takes up to two seconds.
+**Mute** and **Undo** let the last move's notes ring out, which takes up to two seconds.
 
 ## The code
 

@@ -60,9 +60,22 @@ pub fn Shelf.new() -> Shelf { Shelf {} }
 
 pub fn Shelf.has_ending_of(self, record: Record) -> Bool { @last_game?.rolls == record.rolls }
 
+// What the shelf would hold if this game hadn't ended.
+spec fn Shelf.stars_without(self, record: Record) -> [Keepsake] {
+  if @last_game is some(last) and last.rolls == record.rolls { last.stars_before } else { @stars }
+}
+
 // Hangs up a game's stars if it's over. If an ending of it has been undone, that one's stars come
 // down, and any that they pushed out go back.
 pub fn Shelf.follow(edit self, record: Record) {
+  spec others = (old self).stars_without(record)
+  claim @has_ending_of(record) == record.replay().is_over()
+  claim if record.replay().is_over() {
+    @stars_without(record) == all_but(others, peoples_stars(record))
+  } else {
+    @stars == others
+  }
+
   if @last_game is some(last) and last.rolls == record.rolls {
     @stars = last.stars_before
     @last_game = none
@@ -72,14 +85,32 @@ pub fn Shelf.follow(edit self, record: Record) {
   offered = peoples_stars(record)
 
   // The page from before Undo may have hung these already.
-  stars_before = @stars.filter(star => not offered.has(star))
-  @last_game = LastGame { rolls: record.rolls, stars_before }
+  @last_game = LastGame { rolls: record.rolls, stars_before: all_but(@stars, offered) }
   for star in offered { @offer(star) }
+}
+
+fn all_but(stars: [Keepsake], unwanted: [Keepsake]) -> List<Keepsake> {
+  stars.filter(star => not unwanted.has(star))
+}
+
+// Undoing a game's end leaves the shelf with just the stars that it had, even if two tabs saw it.
+pub proof fn undone_ending_leaves_no_trace(shelf: Shelf, ended: Record, undone: Record) {
+  require ended.replay().is_over() and not undone.replay().is_over() and undone.rolls == ended.rolls
+  require not shelf.has_ending_of(ended)
+  require every star in shelf.stars { not peoples_stars(ended).has(star) }
+  claim following(following(shelf, ended), undone).stars == shelf.stars
+  claim following(following(following(shelf, ended), ended), undone).stars == shelf.stars
+}
+
+fn following(take shelf: Shelf, record: Record) -> Shelf {
+  shelf.follow(record)
+  shelf
 }
 
 // Two tabs can finish the same game, so a star that's already here isn't added again.
 fn Shelf.offer(edit self, star: Keepsake) {
   spec before = old @stars
+  claim @last_game == old @last_game
   claim if before.has(star) { @stars == before }
   claim if not before.has(star) {
     @stars.size == min(before.size + 1, 8)

@@ -80,23 +80,61 @@ pub fn Record.add_pick(edit self, pick: Pick, seen: Record) {
   if self == seen { @picks.push(pick) }
 }
 
-pub fn Record.can_undo(self) -> Bool { @latest_persons_pick() is not none }
+pub fn Record.can_undo(self) -> Bool {
+  claim result == not @replay().moves.is_empty()
+
+  @latest_persons_pick() is not none
+}
 
 // Takes back the latest pick that a person made, with any reply. Like a pick, it's dropped if
 // another tab has changed the game since `seen`.
 pub fn Record.undo(edit self, seen: Record) {
+  spec before = old self
+  spec moves = before.replay().moves
+  claim if before != seen or moves.is_empty() {
+    self == before
+  } else {
+    @replay().moves == moves[..moves_kept(@rival, moves.size)]
+  }
+
+  // The game goes back to one that it has been, with the same dice still to come.
+  claim self == Record { ..before, picks: @picks }
+  claim @picks.size <= before.picks.size and @picks == before.picks[..@picks.size]
+
+  // A rival is never given its turn again.
+  claim if self != before and @rival is not none { @replay().turn() == :first }
+
   if self == seen and @latest_persons_pick() is some(at) { @picks.truncate(at) }
+}
+
+// An undo takes back one move, or two if the last was a rival's.
+spec fn moves_kept(rival: Rival?, made: Int) -> Int {
+  if rival is not none and made % 2 == 0 { made - 2 } else { made - 1 }
 }
 
 // Its place in `picks`. The game is played again to find it, since a saved pick may be illegal.
 fn Record.latest_persons_pick(self) -> Int? {
+  claim @undo_goes_to(result, @replay())
+
   var game = Game(@ring, @rolls), latest: Int? = none
   for at, pick in @picks {
+    invariant identical(game, playing(@ring, @rolls, @picks[..at]))
+    invariant @undo_goes_to(latest, game)
+
     is_persons_turn = @rival is none or game.turn() == :first
     if game.pick(pick) and is_persons_turn { latest = at }
   }
 
   latest
+}
+
+// Whether the picks before this place make just the moves that an undo keeps of this game.
+spec fn Record.undo_goes_to(self, place: Int?, game: Game) -> Bool {
+  at = place else return game.moves.is_empty()
+  0 <= at < @picks.size
+    and not game.moves.is_empty()
+    and playing(@ring, @rolls, @picks[..at]).moves
+      == game.moves[..moves_kept(@rival, game.moves.size)]
 }
 
 pub fn Record.name(self, seat: Seat) -> Text {
