@@ -114,58 +114,87 @@ The ticket left these open:
 
 ## What's proved
 
-These hold for every ring and every run of dice, in any call that returns.
+These hold for every ring and every run of dice. [Where the proofs stop](#where-the-proofs-stop) says
+what they leave out.
 
-- **ring.stet.** A die passes over exactly its number of pegs. Two strands cross exactly when their
-  ends alternate around the ring, and never when they share a peg. That doesn't depend on which came
-  first, which way they were wound or how the ring is turned.
-- **thread.stet.** A thread is unbroken from its starting peg.
-- **hoop.stet.** Each player begins at the top of a bare ring, with no points.
-  No strand is on a ring twice. A thread snaps exactly when it repeats a strand, and
-  otherwise closes exactly when it lands on its start. Every crossing on the ring is counted once,
-  as banked if it's between closed threads' strands, and otherwise as at risk. A score changes only
-  when a thread closes, by the amount that the preview gave, and never falls. The bonuses are those
-  of rule 4, and a new thread starts where rule 6 says.
-- **nudge.stet.** A nudge changes a die by exactly one, never past 1 or 6, and only for a player who
-  holds one.
-- **game.stet.** Turns alternate, and a game ends exactly when each player has had 25 picks. Until
-  then every free die can be taken, as it is or with any nudge that rule 7 allows, and there are at
-  least two. No die is taken twice. Each pick that can be made, nudged or not, has a preview, and does
-  what that says, to the picker's ring alone. A player begins with three nudges, and always holds from
-  zero to three. Only their own nudged pick or unnudged snap changes that, as rules 7 and 8 say.
-  A refused pick changes nothing, and no pick changes the rolls. Each ring is just what its player's
-  numbers wound, and each score is the sum of what their closing moves banked. The leader is whoever
-  has banked more.
-- **rival.stet.** A rival chooses whenever a die is free, and only a pick that a person could make.
-  No other such pick weighs more, as weighing.stet defines that: its own gain, less a share of the
-  best that you can then do, with both players' nudges, as far as it looks and never past the roll's
-  fifth pick. Every rival gives your reply some weight, and Arachne sees the whole roll. With the
-  game's last pick, a rival banks the most that it can, even if that takes a nudge. Its choice is the
-  same whatever the later rolls are.
-- **hints.stet.** The number that's found for "Closes with" is the only one that closes, and there's
-  one whenever any does. A nudge counts as gold exactly when some pick with it would close. The die
-  that's found for a number key winds that number, and there's one whenever any free die would.
-- **record.stet.** A pick is added only to the very game that it was chosen in. A saved game is played
-  again with its own ring and dice, to just the game that its picks made, nudges and all. If they're
-  all legal, none is lost or changed. An undo is possible exactly when a pick has been made, and
-  applies only to the very game that was seen. It takes back just the latest move, or two if that was
-  a rival's, and never leaves a rival to pick. The saved game is then one that it has been before,
-  with the same ring, rival and dice, so all of game.stet's rules hold of it, 25 picks each included.
-- **keepsake.stet.** A player's star is the ring that they have in the saved game, with the same
-  score. Once a new star is offered to the gallery, that has at most eight, with the highest first.
-  An offer drops a star only if the eight that stay score at least as much, and a gallery whose
-  stars all differ never gets one twice. An unfinished game that has never ended leaves the stars as
-  they are. If the gallery is told of a game's end and then of an undo, it has just the stars that it
-  had before, in order, unless it already had one of that game's.
+**Crossings** (ring.stet)
 
-The compiler also checks that the page's code draws random numbers only to deal a whole game, and
-never while it saves a pick, undoes one or takes a rival's turn.
+- A die passes over exactly its number of pegs.
+- Two strands cross exactly when their ends alternate around the ring, and never when they share a
+  peg. It doesn't matter which came first, which way they were wound or how the ring is turned.
+
+**Threads and points** (thread.stet, hoop.stet)
+
+- Each player begins at the top of a bare ring, with no points.
+- A thread is unbroken from its starting peg, and no strand is on a ring twice.
+- A thread snaps exactly when it repeats a strand. Otherwise it closes exactly when it lands on its
+  start. The next thread starts where rule 6 says.
+- Every crossing on the ring counts once. It's banked if both strands are in closed stars, and
+  otherwise it's at risk.
+- A score never falls. It rises only when a thread closes, by the amount in the preview, with the
+  bonus of rule 4.
+
+**Turns and nudges** (game.stet, nudge.stet)
+
+- Turns alternate, and a game ends exactly when each player has had 25 picks.
+- Until then, at least two dice are free. Each can be taken as it is, or with any nudge that rule 7
+  allows. No die is taken twice.
+- A nudge changes a die by exactly one, never past 1 or 6, and only for a player who holds one.
+- A player begins with three nudges, and always holds from zero to three. Only their own nudged pick
+  or unnudged snap changes that, as rules 7 and 8 say.
+- Every legal pick has a preview, and does what that says. It leaves the other player's ring and the
+  rolls alone. A refused pick changes nothing.
+- A player's ring comes only from their own picks, and their score is the sum of what those banked.
+  The leader is whoever has banked more.
+
+**Rivals** (rival.stet, weighing.stet)
+
+- A rival finds a pick whenever a die is free, and only one that a person could make.
+- It takes the pick that weighs most: its own gain, less a share of the best that you can then do,
+  counting both players' nudges.
+- Every rival gives your reply some weight, and Arachne looks to the end of the roll. Later rolls
+  never change a rival's choice.
+- With the game's last pick, a rival banks the most that it can, even if that takes a nudge.
+
+**Hints** (hints.stet)
+
+- "Closes with" finds the one number that closes, whenever there is one.
+- A nudge is gold exactly when some pick with it would close.
+- A number key finds a free die that winds that number, whenever there is one.
+
+**Saved games and Undo** (record.stet)
+
+- A saved game comes back with the same ring and dice. If its picks are all legal, none is lost or
+  changed, so the threads, points and nudges are the same too.
+- A pick or an undo is dropped if the saved game is no longer the one that the page has.
+- An undo is possible exactly when a pick has been made. It takes back the latest pick, or two if
+  that was a rival's, and never leaves a rival to pick.
+- After an undo, the game is just as it was before those picks, with the same dice to come and 25
+  picks each.
+
+**The gallery** (keepsake.stet)
+
+- A player's star has the same threads and score as their ring in the game.
+- Adding a new star leaves at most eight, with the highest first. It never makes a second copy of one.
+  It drops a star only if the eight that stay score at least as much. That a game's end adds its
+  stars, and takes away no others, is only tested.
+- Ending a game and then undoing that leaves the gallery with the stars that it had, in order,
+  provided that none of them was from that game.
+- An unfinished game leaves the gallery alone, unless it has the same dice as the last game to end.
+  The gallery takes that for an undo.
+
+The compiler also checks that the page draws random numbers only to deal a whole game, and never
+while it saves a pick, undoes one or takes a rival's turn.
 
 ### Where the proofs stop
 
-They're about values, and not about the views or the browser's storage. They don't show that a call
-returns: overflow and indexes are checked at run time wherever they aren't proved safe. What's saved
-is checked as it's read, and gives way to a new game or an empty gallery if it can't be read.
+- They cover what the rules work out. That the page asks the right rule at the right time, shows its
+  answer and saves it is only tested. That includes a rival choosing again when another tab changes
+  the game.
+- They don't cover the browser's storage. If two tabs save within a few milliseconds, one change can
+  be lost. If a save can't be read, the page opens with a new game or an empty gallery.
+- They don't show that the code always gives an answer. It could hang, or stop at a number or an index
+  that's out of range. Those are checked as it runs, wherever they aren't proved safe.
 
 ## What's only tested
 
