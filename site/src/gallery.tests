@@ -3,7 +3,7 @@ import test_tabs { BrowserTab, css, open_tab, wait }
 import ./game { Pick }
 import ./helpers { seeded_record }
 import ./keepsake { Keepsake, Shelf }
-import ./pages { open_game, open_record, saved_game, take_dice, whole_game }
+import ./pages { open_game, open_record, saved_game, saved_winders, take_dice, whole_game }
 import ./record { Record }
 import ./ring { Ring }
 import ./rival { Rival }
@@ -209,9 +209,4 @@ test "an undo that's dropped for another tab's new game leaves the stars up" {
   tab.store(:local, "game", json.encode(next_game), is_heard: false)
   tab.click("Undo")
   expect saved_game(tab) == next_game and saved_winders(tab) == ["Sun", "Moon"]
-}
-
-fn saved_winders(tab: BrowserTab) -> List<Text> {
-  text = tab.stored(:local, "shelf") else return []
-  json.decode<Shelf>(text).stars.map(star => star.winder)
 }

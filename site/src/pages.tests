@@ -3,6 +3,7 @@ import json
 import test_tabs { BrowserTab, css, open_blank_tab, wait }
 import ./game { Pick, Roll, picks_per_roll }
 import ./helpers { rolls_from }
+import ./keepsake { Shelf }
 import ./record { Record }
 import ./rival { Rival }
 
@@ -29,6 +30,11 @@ pub fn open_record(record: Record) -> BrowserTab {
 
 pub fn saved_game(tab: BrowserTab) -> Record {
   json.decode<Record>(tab.stored(:local, "game") else "")
+}
+
+pub fn saved_winders(tab: BrowserTab) -> List<Text> {
+  text = tab.stored(:local, "shelf") else return []
+  json.decode<Shelf>(text).stars.map(star => star.winder)
 }
 
 // Clicks each of these dice, at a person's pace.

@@ -2,8 +2,11 @@ import json
 import test_tabs { BrowserTab, css, open_tab, wait }
 import ./game { Pick, Roll }
 import ./helpers { drafted, seeded_record }
-import ./pages { chosen, faces, nudges, open_game, open_record, points, saved_game, take_dice }
+import ./pages {
+  chosen, faces, nudges, open_game, open_record, points, saved_game, saved_winders, take_dice,
+}
 import ./record { Record }
+import ./rival { Rival }
 
 with test_tabs
 
@@ -32,6 +35,68 @@ test "between friends, each undo takes back one pick, until none is left" {
   tab.click("Undo")
   expect tab.is_visible("Sun, take a die") and faces(tab) == [1, 2, 3, 4, 5, 6]
   expect is_dimmed(tab) and tab.is_focused("Undo") and tab.screen() == at_first
+}
+
+test "Undo is dimmed once the next roll is out, also after a reload and in another tab" {
+  tab = open_game(0, rolls: one_to_six)
+  press_keys(tab, ["1", "2", "3", "4"])
+  expect not is_dimmed(tab)
+  tab.press("5")
+  if each(false, true) { tab.reload() }
+  for shown in [tab, open_tab("/")] {
+    expect is_dimmed(shown)
+    shown.press("u")
+    shown.fire_event("Undo", "click")
+    expect shown.is_visible("Roll 2 of 10") and saved_game(shown).picks.size == 5
+  }
+
+  wait(1s)
+  tab.press("1")
+  expect not is_dimmed(tab)
+  tab.click("Undo")
+  expect tab.is_visible("Moon, take a die") and tab.is_visible("Roll 2 of 10")
+  expect faces(tab) == [1, 2, 3, 4, 5, 6] and is_dimmed(tab)
+  expect tab.texts(css(".picks")) == ["22 picks left", "23 picks left"]
+}
+
+test "against a rival, a pick can be undone until either player brings the next roll" {
+  tab = open_game(4, rolls: one_to_six, rival: :tassel)
+  tab.press("5")
+  expect tab.is_visible("Tassel is choosing…") and is_dimmed(tab)
+  tab.press("u")
+  wait(3s)
+  expect saved_game(tab).picks.size == 6 and is_dimmed(tab)
+
+  tab.press("{faces(tab)[0]}")
+  wait(3s)
+  free = faces(tab)
+  tab.press("{free[0]}")
+  expect tab.is_visible("Tassel is choosing…") and saved_game(tab).picks.size == 9
+  tab.press("u")
+  for delay in [0s, 10s] {
+    wait(delay)
+    expect tab.is_visible("Take a die") and faces(tab) == free and free.size == 3
+  }
+
+  tab.press("{free[0]}")
+  wait(3s)
+  expect saved_game(tab).picks.size == 10 and is_dimmed(tab)
+}
+
+test "a finished game can be undone as far as its last roll" {
+  (rival, undos, prompt, free) =
+    each((none, 5, "Moon, take a die", 6), (some(Rival.tassel), 2, "Take a die", 5))
+  tab = open_game(50, rolls: one_to_six, rival: rival)
+  expect not saved_winders(tab).is_empty()
+  for _ in 0..undos {
+    expect not is_dimmed(tab)
+    tab.click("Undo")
+    expect saved_winders(tab) == []
+  }
+
+  expect is_dimmed(tab)
+  tab.press("u")
+  expect tab.is_visible(prompt) and tab.is_visible("Roll 10 of 10") and faces(tab).size == free
 }
 
 test "a dimmed Undo doesn't even cancel a nudge" {
