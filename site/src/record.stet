@@ -101,6 +101,9 @@ pub fn Record.undo(edit self, seen: Record) {
   claim self == Record { ..before, picks: @picks }
   claim @picks.size <= before.picks.size and @picks == before.picks[..@picks.size]
 
+  // Nobody gets to pick again from a roll once they've seen the next.
+  claim @replay().roll_index() == before.replay().roll_index()
+
   // A rival is never given its turn again.
   claim if self != before and @rival is not none { @replay().turn() == :first }
 
