@@ -76,6 +76,7 @@ it prefers no nudge, then the first die, then −1.
   chosen, and no undone pick is still being animated.
 - Using it again takes back the pick before. Holding U down counts once. It costs nothing, and
   there's no redo.
+- It never brings back an earlier roll. Once the next roll is out, the picks before it stand.
 - When no pick can be taken back, the button is dimmed, and neither it nor the key does anything.
   Nor does the key behind a dialog.
 - An undo outlasts a reload and reaches another tab. Like a pick, it's dropped if another tab has
@@ -83,13 +84,9 @@ it prefers no nudge, then the first die, then −1.
 - An undone pick leaves no trace in a score, the chart, the gallery or a picture that's saved later.
 - The button is in the top bar, away from the dice and the nudges. On an upright phone it's in the
   left corner, since the right is just above the dice on a hoop's rim.
-
-The ticket left these open:
-
 - A game's last pick can be undone too, until the next game begins. The game's stars then leave the
   gallery until it ends again, and any that they pushed out come back. A picture that has already
   been downloaded can't be called back.
-- The dice are never thrown again, so a player who undoes a roll's last pick has seen the next roll.
 
 ### Saving
 
@@ -167,8 +164,9 @@ what they leave out.
 - A saved game comes back with the same ring and dice. If its picks are all legal, none is lost or
   changed, so the threads, points and nudges are the same too.
 - A pick or an undo is dropped if the saved game is no longer the one that the page has.
-- An undo is possible exactly when a pick has been made. It takes back the latest pick, or two if
-  that was a rival's, and never leaves a rival to pick.
+- An undo is possible exactly when a person has picked from the roll that's on the table. It takes
+  back the latest pick, or two if that was a rival's. It never brings back an earlier roll, or leaves
+  a rival to pick.
 - After an undo, the game is just as it was before those picks, with the same dice to come and 25
   picks each.
 
@@ -211,7 +209,7 @@ while it saves a pick, undoes one or takes a rival's turn.
   stars stays ahead.
 - That the page tells the gallery of an undo, even with two tabs, full storage or a reload between.
   That the scores, the chart and the saved picture show no undone pick.
-- That after each undo of a whole game, the page says just what it did before that pick. That an undo
+- That after each undo in a whole game, the page says just what it did before that pick. That an undo
   stops a rival, cancels a nudge and ends the undone animation, and that the button is at least 44
   pixels each way and as far from every die and nudge, on six screens.
 - That the dice are fair, over 216,000 throws, and that a move plays no notes after **Mute**.

@@ -44,7 +44,8 @@ pub view HowToPlay(on.close) {
     <h3>"Undo"</h3>
     <p>
       "Undo, at the top of the page, takes back the latest pick. Against a rival, it takes back your "
-      "latest pick, with any reply. Use it again to go further back. It costs nothing, and there's no redo."
+      "latest pick, with any reply. Use it again to go further back, but never to an earlier roll: once "
+      "the next roll is out, the picks before it stand. It costs nothing, and there's no redo."
     </p>
     <footer>
       <p class="keys wide-only">

@@ -22,5 +22,6 @@ test "each paragraph is under its own heading" with test_tabs {
   expect threads.starts_with("After a close or a snap")
   expect nudging.contains("The nudge is spent only when you take one of them.")
   expect undoing.contains("takes back the latest pick")
+  expect undoing.contains("never to an earlier roll")
   expect tab.has_text(css("dialog .keys"), "undoes a pick")
 }

@@ -81,17 +81,17 @@ pub fn Record.add_pick(edit self, pick: Pick, seen: Record) {
 }
 
 pub fn Record.can_undo(self) -> Bool {
-  claim result == not @replay().moves.is_empty()
+  claim result == has_pick_to_undo(@rival, @replay())
 
-  @latest_persons_pick() is not none
+  @pick_to_undo() is not none
 }
 
-// Takes back the latest pick that a person made, with any reply. Like a pick, it's dropped if
-// another tab has changed the game since `seen`.
+// Takes back the latest pick that a person made from this roll, with any reply. Like a pick, it's
+// dropped if another tab has changed the game since `seen`.
 pub fn Record.undo(edit self, seen: Record) {
   spec before = old self
   spec moves = before.replay().moves
-  claim if before != seen or moves.is_empty() {
+  claim if before != seen or not has_pick_to_undo(@rival, before.replay()) {
     self == before
   } else {
     @replay().moves == moves[..moves_kept(@rival, moves.size)]
@@ -107,7 +107,7 @@ pub fn Record.undo(edit self, seen: Record) {
   // A rival is never given its turn again.
   claim if self != before and @rival is not none { @replay().turn() == :first }
 
-  if self == seen and @latest_persons_pick() is some(at) { @picks.truncate(at) }
+  if self == seen and @pick_to_undo() is some(at) { @picks.truncate(at) }
 }
 
 // An undo takes back one move, or two if the last was a rival's.
@@ -115,8 +115,13 @@ spec fn moves_kept(rival: Rival?, made: Int) -> Int {
   if rival is not none and made % 2 == 0 { made - 2 } else { made - 1 }
 }
 
+// Whether a person has picked from the roll that's on the table.
+spec fn has_pick_to_undo(rival: Rival?, game: Game) -> Bool {
+  moves_kept(rival, game.moves.size) >= 5 * game.roll_index()
+}
+
 // Its place in `picks`. The game is played again to find it, since a saved pick may be illegal.
-fn Record.latest_persons_pick(self) -> Int? {
+fn Record.pick_to_undo(self) -> Int? {
   claim @undo_goes_to(result, @replay())
 
   var game = Game(@ring, @rolls), latest: Int? = none
@@ -125,7 +130,9 @@ fn Record.latest_persons_pick(self) -> Int? {
     invariant @undo_goes_to(latest, game)
 
     is_persons_turn = @rival is none or game.turn() == :first
+    roll_index = game.roll_index()
     if game.pick(pick) and is_persons_turn { latest = at }
+    if game.roll_index() != roll_index { latest = none }
   }
 
   latest
@@ -133,9 +140,9 @@ fn Record.latest_persons_pick(self) -> Int? {
 
 // Whether the picks before this place make just the moves that an undo keeps of this game.
 spec fn Record.undo_goes_to(self, place: Int?, game: Game) -> Bool {
-  at = place else return game.moves.is_empty()
+  at = place else return not has_pick_to_undo(@rival, game)
   0 <= at < @picks.size
-    and not game.moves.is_empty()
+    and has_pick_to_undo(@rival, game)
     and playing(@ring, @rolls, @picks[..at]).moves
       == game.moves[..moves_kept(@rival, game.moves.size)]
 }

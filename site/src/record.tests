@@ -43,7 +43,7 @@ test "a game comes back from its saved text just as it was played" (
   expect json.decode<Record>(json.encode(record)).replay() == game
 }
 
-test "each undo brings back the game that a person last picked in" (
+test "each undo brings back the game that a person last picked in, within one roll" (
   ring: Ring,
   rival: Rival?,
   rolls: Rolls,
@@ -58,7 +58,7 @@ test "each undo brings back the game that a person last picked in" (
       }
 
       // Illegal picks are saved too, as they might be by hand.
-      _ = game.pick(pick)
+      if game.pick(pick) and game.moves.size % 5 == 0 and not game.is_over() { earlier.clear() }
       record.add_pick(pick, copy record)
     } else {
       record.undo(copy record)
@@ -71,6 +71,8 @@ test "each undo brings back the game that a person last picked in" (
     record.undo(copy record)
     expect record.replay() == before
   }
+
+  expect not record.can_undo()
 }
 
 test "an undo takes back a pick that counted, and not one that was skipped" {

@@ -108,7 +108,7 @@ fn play(chosen: Pick) {
 }
 
 pub fn undo() {
-  // The dice that come back, and those that are still to come, aren't thrown again.
+  // No undo throws the dice again.
   claim never uses Random
 
   if not @can_undo { return }
@@ -118,7 +118,6 @@ pub fn undo() {
   keep_stars()
   @saved.change(it => it.undo(seen))
   cancel_nudge()
-  let_dice_settle.stop()
 }
 
 // This also runs when the page opens, in case the browser stopped just after saving the game.

@@ -189,14 +189,6 @@ test "holding Enter on Undo counts once too" {
   expect saved_game(tab).picks.size == 2
 }
 
-test "an undo brings back the last roll, ready to pick from, and the next is thrown the same" {
-  tab = open_game(4)
-  press_keys(tab, ["4", "u"])
-  expect tab.is_visible("Roll 1 of 10") and faces(tab) == [4, 1]
-  tab.press("1")
-  expect tab.is_visible("Roll 2 of 10") and faces(tab) == [6, 4, 5, 5, 1, 2]
-}
-
 test "an undo is dropped if another tab has just changed the game" {
   tab = open_game(2)
   game = saved_game(tab)
@@ -222,25 +214,34 @@ test "an undo takes back just one pick when the browser can't save the game" {
   expect faces(tab) == [1, 3, 5, 6]
 }
 
-test "a whole game can be undone, and the page shows just what it did before each pick" {
+test "through a whole game, each undo shows just what the page did before that pick" {
   set_time_limit(120s)
   record = seeded_record(:wide, 1)
   tab = open_record(Record { ..record, picks: [] })
-  var screens = List<Text>()
-  for pick in record.picks {
-    screens.push(tab.screen())
-    if pick.nudge is some(way) { tab.fire_event(way.label, "click") }
-    tab.fire_event(css("#die-{pick.slot}"), "click")
-    wait(3s)
-  }
+  for first in 0..50 by 5 {
+    // Only the last roll's fifth pick brings no new roll.
+    undoable = record.picks[first..first + if first == 45 { 5 } else { 4 }]
+    var screens = List<Text>()
+    for pick in undoable {
+      screens.push(tab.screen())
+      make_pick(tab, pick)
+    }
 
-  expect tab.is_visible("Play again")
-  for before in reverse screens {
-    tab.press("u")
-    expect tab.screen() == before
-  }
+    expect tab.is_visible("Play again") == (first == 45)
+    for before in reverse screens {
+      tab.press("u")
+      expect tab.screen() == before
+    }
 
-  expect is_dimmed(tab) and saved_game(tab) == Record { ..record, picks: [] }
+    expect is_dimmed(tab) and saved_game(tab) == Record { ..record, picks: record.picks[..first] }
+    for pick in record.picks[first..first + 5] { make_pick(tab, pick) }
+  }
+}
+
+fn make_pick(tab: BrowserTab, pick: Pick) {
+  if pick.nudge is some(way) { tab.fire_event(way.label, "click") }
+  tab.fire_event(css("#die-{pick.slot}"), "click")
+  wait(3s)
 }
 
 test "Undo suits a thumb, and is a thumb's width from every die and nudge" {
