@@ -1,7 +1,9 @@
 import json
 import test_tabs { css, open_blank_tab, wait }
-import ./helpers { drafted }
+import ./helpers { drafted, rolls_from }
 import ./pages { open_game, open_record, points }
+import ./record { Record }
+import ./ring { Ring }
 
 with test_tabs
 
@@ -44,6 +46,31 @@ test "a die on the rim can be taken, but only from the hoop whose turn it is" {
   expect tab.attribute(css(".closes .landing"), "transform") == "translate(0 -121) scale(0.85)"
   tab.click(css(".seat-first .closes .landing"))
   expect points(tab) == ["0", "11", "0", "0"]
+}
+
+test "beside every peg, a rim die takes no click from outside its hoop's square" {
+  set_time_limit(120s)
+  ring = each(Ring.all)
+  tab = open_record(Record { ring, rival: none, rolls: rolls_from([[1, 2, 3, 4, 5, 6]]) })
+  var places = Set<Text>()
+  for i in 0..20 {
+    for side in [".seat-first", ".seat-second"] {
+      if tab.count(css("{side} .landing")) == 0 { continue }
+      hoop = tab.bounding_box(css("{side} .hoop"))
+      for die in tab.bounding_boxes(css("{side} .landing")) {
+        (x, y) = (die.x - hoop.x, die.y - hoop.y)
+        expect [x, y, hoop.width - x - die.width, hoop.height - y - die.height].all(
+          gap => gap > -0.1
+        )
+        places.add("{x.round()} {y.round()}")
+      }
+    }
+
+    tab.press("{i % 5 + 1}")
+    wait(1s)
+  }
+
+  expect places.size == ring.pegs
 }
 
 test "the only die that closes the other player's star is marked as a block" {
