@@ -12,7 +12,7 @@ picture. The browser keeps the game in progress, and the eight best stars.
 It's written in Stet, whose pages are experimental. It has been tried only in Chromium.
 
     stet run --watch    # serves the page, and needs Node 22.15 or later
-    stet test           # runs the tests, some of them in Chromium
+    stet test --scripts # runs the tests, some of them in Chromium
     stet prove          # proves the claims
     stet release        # writes the site to site/dist
 
@@ -67,6 +67,10 @@ it prefers no nudge, then the first die, then −1.
   the focus there.
 - Against a rival, the person always picks first.
 - A tap takes a die, so on a touch screen the player goes by its color, its caption and its route.
+- With a browser font from 16 to 24 pixels and a window from 320 pixels wide, no hoop or rim die covers
+  a button or the tray, and both scores and every button are whole. Some may take a scroll down.
+- A narrow phone that's held sideways may need a scroll to reach the dice. Forced colors and non-Latin
+  keyboards aren't supported.
 
 ### Undo
 
@@ -217,7 +221,9 @@ while it saves a pick, undoes one or takes a rival's turn.
 - That "Blocks" and the dice on the rims match the picks that could follow, in ten games on each ring.
 - All else that the page shows and does: figures, drawings and the saved picture, through a whole
   game on each ring; choosing and canceling a nudge, the chart, keys, double clicks, reloads, two
-  tabs, full or damaged storage, and the fit on five screens.
+  tabs, and full or damaged storage.
+- That the game, the result and the dialogs fit, with nothing cut off or overlapping, on some 230
+  screens with fonts from 16 to 24, and that a rim die takes no tap from outside its hoop's square.
 
 Arachne's time was measured by hand, in Chromium. In ten positions with six different dice and three
 nudges each, it took at most 61 ms, or 231 ms with the processor slowed four times.
@@ -227,7 +233,7 @@ The animations were only looked at. The notes for a move are tested, but nobody 
 
 ## The code
 
-It's all in site/src.
+It's all in site/src, apart from the scripts in test/, which try the built page with larger fonts.
 
 | Files | What they have |
 |-|-|

@@ -20,6 +20,8 @@
   --radius: 0.7rem;
 }
 
+/* Things are sized in rem, so every sheet gives its media queries' widths in em, to follow the font. */
+
 h2, h3 { font-family: var(--font-heading) }
 dialog h2 { outline: none; font-size: 1.6rem }
 dialog.roomy { width: min(54rem, 100vw - 1.5rem); max-width: none }

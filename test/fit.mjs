@@ -8,7 +8,7 @@ import { savedGame, withChromium } from "./support/chromium.mjs";
 // Each width gets the next font and the next height, so that every pair of those comes up often.
 function* screens() {
   const fonts = [16, 20, 24, 18, 22], heights = [320, 390, 500, 568, 700, 900, 1400];
-  const step = process.argv.includes("--all") ? 1 / 8 : 6;
+  const step = process.argv.includes("--all") ? 0.4 : 6;
   for (const font of fonts) {
     for (const height of heights) yield [font, 320, height];
   }
@@ -58,8 +58,8 @@ function findFaults() {
   return faults;
 }
 
-// The rival has the longest name, and by the last roll the figures have three digits.
-const late = picks => ({ ...savedGame("wide", picks, [4, 4, 4, 4, 4, 5]), rival: "arachne" });
+// The rival has the longest name, and by the last roll both scores have three digits.
+const late = picks => ({ ...savedGame("wide", picks, [5, 5, 6, 6, 5, 4]), rival: "arachne" });
 const positions = [
   ["the first roll, with dice at the bottom of the rims", savedGame("wide", 2)],
   ["dice at the top of the rims", savedGame("classic", 3, [1, 5, 1, 6, 5, 4])],
@@ -75,6 +75,8 @@ await withChromium(open => Promise.all(positions.map(async ([name, game, dialog]
     await tab.waitFor("dialog");
   }
 
+  // Painting each screen would take most of the time.
+  await tab.run(() => document.styleSheets[0].insertRule("*, ::backdrop { visibility: hidden !important }"));
   const failures = [];
   for (const [font, width, height] of screens()) {
     await tab.setScreen(font, width, height);

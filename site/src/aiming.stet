@@ -5,10 +5,18 @@ import ./game { Seat }
 import ./geometry { crossing_point, path_along, peg_point }
 import ./hints
 import ./hoop { Hoop, Step }
-import ./hoop_picture { star_shape }
+import ./hoop_picture { half_width, star_shape }
 import ./session
 
 const rim_radius = 121.0
+const rim_scale = 0.85
+const touch_radius = 26.0
+
+// How far a rim die's touch area moves in, so as not to take taps from what's next to the hoop.
+fn touch_shift(from_center: F64) -> F64 {
+  furthest = half_width - touch_radius * rim_scale
+  (from_center.clamp(-furthest, furthest) - from_center) / rim_scale
+}
 
 // A small die on the rim beside each peg that's in reach. These are for the pointer alone, since
 // the keyboard has the tray.
@@ -27,12 +35,17 @@ pub view Landings(seat: Seat) {
         class.passed-over={
           @is_choosing and session.aimed_step is some(aimed) and aimed != option.step
         }
-        transform="translate({point.x} {point.y}) scale(0.85)"
+        transform="translate({point.x} {point.y}) scale({rim_scale})"
         on.pointermove={if @is_choosing { session.aim(option.slot) }}
         on.pointerleave={session.aim(none)}
         on.click={if @is_choosing { session.pick(option.slot) }}
       >
-        <circle r="26" fill="transparent"/>
+        <circle
+          cx={touch_shift(point.x)}
+          cy={touch_shift(point.y)}
+          r={touch_radius}
+          fill="transparent"
+        />
         <DieShape die={option.step.die}/>
       </g>
     </g>

@@ -11,7 +11,7 @@ p { margin: 0 }
 .moves p:not(:last-child) { color: var(--faint) }
 
 /* On a small screen, a forecast takes the place of the moves, which screen readers still hear. */
-@media (width < 620px), (height < 520px), (width < 1100px) and (orientation: portrait) {
+@media (width < 38.75em), (height < 520px), (width < 68.75em) and (orientation: portrait) {
   .words { font-size: 0.85rem }
   .commentary { grid-template-rows: minmax(2.8rem, auto) }
   .moves { grid-area: 1 / 1 }

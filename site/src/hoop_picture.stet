@@ -9,6 +9,9 @@ import ./ring { Die, Ring, Strand }
 pub const star_shape =
   "M0,-10 L2.9,-4 9.5,-3.1 4.8,1.5 5.9,8.1 0,5 -5.9,8.1 -4.8,1.5 -9.5,-3.1 -2.9,-4Z"
 
+// A hoop is drawn in a square that reaches this far from its center.
+pub const half_width = 132.0
+
 pub view HoopPicture(
   hoop: Hoop,
   seat: Seat,
@@ -19,7 +22,7 @@ pub view HoopPicture(
   <svg
     class="hoop"
     class.finished={is_finished}
-    viewBox="-132 -132 264 264"
+    viewBox="{-half_width} {-half_width} {2.0 * half_width} {2.0 * half_width}"
     role="img"
     aria-label={label}
   >

@@ -19,7 +19,7 @@ button[aria-pressed="true"] { background: #f7efdd; color: var(--night); opacity:
 button.closes { background: var(--gold); color: var(--night); filter: drop-shadow(0 0 0.4rem var(--gold)) }
 button:focus-visible { outline: 2px solid white; outline-offset: 3px }
 
-@media (width < 380px) {
+@media (width < 23.75em) {
   span { display: none }
   button { width: 3rem }
 }

@@ -1,4 +1,4 @@
-.player { display: grid; gap: 0.6rem; min-width: 0 }
+.player { display: grid; grid-template-columns: minmax(0, 1fr); gap: 0.6rem; container-type: inline-size }
 .seat-first { grid-area: first }
 .seat-second { grid-area: second }
 
@@ -47,7 +47,7 @@ footer { display: flex; flex-wrap: wrap; align-items: center; justify-content: c
 
 @keyframes pop { 30% { scale: 1.35 } }
 
-@media (width < 760px), (height < 520px) {
+@media (width < 47.5em), (height < 520px) {
   .player { gap: 0.2rem }
   header { padding: 0 }
   h2 { font-size: 1.4rem }
@@ -55,14 +55,34 @@ footer { display: flex; flex-wrap: wrap; align-items: center; justify-content: c
   dd { font-size: 1.7rem }
   .prospects { font-size: 0.8rem }
   .board { --mark-scale: 1.4 }
-  .ladder { display: none }
 }
 
-@media (620px <= width < 700px) {
-  .token { display: none }
+@media (width >= 38.75em) {
+  @media (height < 520px) {
+    .ladder { display: none }
+  }
+
+  @media (orientation: portrait) {
+    header { padding-inline: 0.75rem }
+  }
+
+  /* Where the ladder is wider than the hoop, its title goes above its rungs. */
+  @container (width < 19.5rem) {
+    .ladder { flex-wrap: wrap; gap: 0 0.15rem }
+    .ladder p:first-child { display: flex; justify-content: center; align-items: baseline; gap: 0.3em; width: 100% }
+    .ladder .rung { flex: 1; max-width: 2.5rem; padding-inline: 0; font-size: 0.75rem }
+  }
+
+  @container (width < 13rem) {
+    h2 { font-size: 1.1rem }
+    dl { gap: 0.4rem }
+    dt { font-size: 0.7rem }
+    dd { font-size: 1.4rem }
+    .token { display: none }
+  }
 }
 
-@media (width < 620px) {
+@media (width < 38.75em) {
   .player { grid-template-columns: 8.25rem minmax(0, 1fr); align-items: center; gap: 0 0.25rem }
   header { display: flex; flex-direction: column; align-items: start; gap: 0.1rem; line-height: 1.2 }
   header:has(.prospects) { align-self: end }
@@ -78,4 +98,15 @@ footer { display: flex; flex-wrap: wrap; align-items: center; justify-content: c
   .ladder small { font-size: inherit }
   .ladder p:first-child { display: flex; grid-column: 1 / -1; gap: 0.3em }
   .ladder .rung { border-radius: 0.3rem }
+}
+
+/* On a phone with a large font, there's no room beside the hoop. */
+@media (width < 16em) {
+  .player { grid-template-columns: minmax(0, 1fr); gap: 0.2rem; margin-bottom: 0.5rem }
+  header { flex-flow: row wrap; align-items: center; justify-content: space-between; gap: 0 0.3rem }
+  h2 { font-size: 1.1rem }
+  dl { flex-direction: row; gap: 0.4rem }
+  dd { font-size: 1.4rem }
+  .prospects { flex-direction: row; width: 100%; height: auto; font-size: 0.75rem }
+  .board:has(+ .ladder) { grid-area: auto }
 }

@@ -7,6 +7,6 @@
 }
 
 /* On a phone, the right of the bar is just above the dice on a hoop's rim. */
-@media (width < 620px) {
+@media (width < 38.75em) {
   .undo { order: -1; flex-direction: column; gap: 0; margin: -0.375rem 0 -0.375rem -0.375rem; padding: 0; font-size: 0.75rem; line-height: 1.2 }
 }
