@@ -121,6 +121,23 @@ test "when a rival brings a new roll, a pointer that rests on a die outranks the
   expect tab.attribute(css(".lifted"), "id") == if is_pointing { "die-0" } else { "die-3" }
 }
 
+test "a rim die that goes from under the pointer takes its preview with it" {
+  tab = open_game(0, rolls: [[1, 2, 3, 4, 5, 6]])
+  tab.click(css("#die-0"))
+  for key in ["2", "3"] { tab.press(key) }
+  tab.hover(css(".seat-second .landing:has(.pip:nth-of-type(7))"))
+  expect tab.attribute(css(".lifted"), "id") == "die-5"
+  tab.press("4")
+  tab.hover(css("h1"))
+  tab.press("5")
+  wait(1s)
+  expect tab.attribute(css(".lifted"), "id") == "die-0"
+  expect tab.texts(css(".forecast")) == ["Skip 1 peg and cross 1 strand."]
+  tab.press("enter")
+  expect tab.has_text(css(".moves"), "Moon took a 1")
+  expect tab.count(css(".lifted, .aim, .forecast")) == 0
+}
+
 test "a tap leaves no preview to hide the latest moves on the next roll" {
   tab = open_blank_tab()
   tab.add_touch_screen()
