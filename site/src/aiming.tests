@@ -1,9 +1,10 @@
 import json
-import test_tabs { css, open_blank_tab, wait }
+import test_tabs { BrowserTab, css, open_blank_tab, open_tab, wait }
+import ./game { Slot }
 import ./helpers { drafted, rolls_from }
-import ./pages { open_game, open_record, points }
+import ./pages { faces, open_game, open_record, points }
 import ./record { Record }
-import ./ring { Ring }
+import ./ring { Die, Ring }
 
 with test_tabs
 
@@ -125,7 +126,7 @@ test "a rim die that goes from under the pointer takes its preview with it" {
   tab = open_game(0, rolls: [[1, 2, 3, 4, 5, 6]])
   tab.click(css("#die-0"))
   for key in ["2", "3"] { tab.press(key) }
-  tab.hover(css(".seat-second .landing:has(.pip:nth-of-type(7))"))
+  tab.hover(css(".seat-second {rim_die(6)}"))
   expect tab.attribute(css(".lifted"), "id") == "die-5"
   tab.press("4")
   tab.hover(css("h1"))
@@ -136,6 +137,69 @@ test "a rim die that goes from under the pointer takes its preview with it" {
   tab.press("enter")
   expect tab.has_text(css(".moves"), "Moon took a 1")
   expect tab.count(css(".lifted, .aim, .forecast")) == 0
+}
+
+// A place on a rim is a seat and a transform, since the dice there come and go.
+type Pointer = nowhere | on_tray(Slot) | on_rim(Text)
+type Gesture = point_at_tray(Slot) | point_at_rim(Die) | focus(Slot) | point_away
+type Change = take_free(Slot) | enter | nudge_down | nudge_up | undo
+
+fn rim_die(number: Int) -> Text { ".landing:has(.pip:nth-of-type({number + 1}):last-child)" }
+
+fn has_pointer(tab: BrowserTab, pointer: Pointer, slot: Slot) -> Bool {
+  match pointer {
+    :nowhere => false
+    :on_tray(pointed) => pointed == slot
+    :on_rim(place) =>
+      tab.count(css(".active{place}{rim_die(tab.count(css("#die-{slot} .pip")))}")) == 1
+  }
+}
+
+test "whatever is done in either tab, a preview is of a die that has the pointer or the focus" (
+  is_late: Bool,
+  steps: [(Gesture, Change, Bool); 12],
+) {
+  set_time_limit(120s)
+  tab = open_game(if is_late { 47 } else { 2 }, rolls: [[1, 2, 3, 4, 5, 6]])
+  other = open_tab("/")
+  var pointer = Pointer.nowhere
+  for (gesture, change, is_elsewhere) in steps {
+    match gesture {
+      :point_at_tray(slot) if tab.is_visible(css(".tray")) => {
+        tab.hover(css("#die-{slot}"))
+        pointer = :on_tray(slot)
+      }
+      :point_at_rim(number) if tab.is_visible(css(".active {rim_die(number)}")) => {
+        die = css(".active {rim_die(number)}")
+        tab.hover(die)
+        seat = if tab.is_visible("Sun, take a die") { "first" } else { "second" }
+        pointer = :on_rim(".seat-{seat} [transform='{tab.attribute(die, "transform") else ""}']")
+      }
+      :focus(slot) if tab.is_visible(css(".tray")) => tab.focus(css("#die-{slot}"))
+      else => {
+        tab.hover(css("h1"))
+        pointer = :nowhere
+      }
+    }
+
+    player = if is_elsewhere { other } else { tab }
+    free = faces(player)
+    player.press(match change {
+      :take_free(slot) if not free.is_empty() => "{free[slot % free.size]}"
+      :enter if not free.is_empty() => "enter"
+      :nudge_down => "-"
+      :nudge_up => "+"
+      else => "u"
+    })
+
+    wait(1s)
+    lifted =
+      List.filled_by(6, slot => slot).filter(slot => tab.is_visible(css("#die-{slot}.lifted")))
+    expect tab.count(css(".aim")) == lifted.size
+    for slot in lifted {
+      expect tab.is_focused(css("#die-{slot}")) or has_pointer(tab, pointer, slot)
+    }
+  }
 }
 
 test "a tap leaves no preview to hide the latest moves on the next roll" {
