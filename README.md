@@ -63,6 +63,7 @@ it prefers no nudge, then the first die, then −1.
   that they could close with, counting any nudge that they hold.
 - A die that has been taken shows the number that was rolled. The dice on the waiting player's rim
   are never nudged.
+- A person's preview is always of a die that has the pointer or the focus.
 - After a new roll, the focused die has a preview, unless the pointer is on another or a tap left
   the focus there.
 - Against a rival, the person always picks first.
@@ -218,6 +219,7 @@ while it saves a pick, undoes one or takes a rival's turn.
   pixels each way and as far from every die and nudge, on six screens.
 - That the dice are fair, over 216,000 throws, and that a move plays no notes after **Mute**.
 - That a game comes back from its saved text, and that games and stars from before nudges still open.
+- That a preview is of a die that has the pointer or the focus, in generated play in two tabs.
 - That "Blocks" and the dice on the rims match the picks that could follow, in ten games on each ring.
 - All else that the page shows and does: figures, drawings and the saved picture, through a whole
   game on each ring; choosing and canceling a nudge, the chart, keys, double clicks, reloads, two

@@ -36,8 +36,8 @@ pub view Landings(seat: Seat) {
           @is_choosing and session.aimed_step is some(aimed) and aimed != option.step
         }
         transform="translate({point.x} {point.y}) scale({rim_scale})"
-        on.pointermove={if @is_choosing { session.aim(option.slot) }}
-        on.pointerleave={session.aim(none)}
+        on.pointermove={if @is_choosing { session.aim_on_rim(option.slot) }}
+        on.pointerleave={session.leave_rim()}
         on.click={if @is_choosing { session.pick(option.slot) }}
       >
         <circle

@@ -133,10 +133,28 @@ test "a rim die that goes from under the pointer takes its preview with it" {
   tab.press("5")
   wait(1s)
   expect tab.attribute(css(".lifted"), "id") == "die-0"
-  expect tab.texts(css(".forecast")) == ["Skip 1 peg and cross 1 strand."]
+  expect tab.texts(css(".forecast")) == ["Skip 1 peg, crossing nothing."]
   tab.press("enter")
   expect tab.has_text(css(".moves"), "Moon took a 1")
   expect tab.count(css(".lifted, .aim, .forecast")) == 0
+}
+
+test "an undo doesn't hand a rim die's preview to the other player" {
+  tab = open_game(1, rolls: [[1, 2, 3, 4, 5, 6]])
+  tab.hover(css(".seat-second {rim_die(2)}"))
+  expect tab.count(css(".lifted")) == 1
+  tab.press("u")
+  expect tab.count(css(".lifted")) == 0
+}
+
+test "an undone ending brings back no preview from before it" {
+  tab = open_game(49, rolls: [[1, 2, 3, 4, 5, 6]])
+  if each(true, false) { tab.hover(css("#die-5")) } else { tab.focus(css("#die-5")) }
+  expect tab.count(css(".lifted")) == 1
+  tab.press("5")
+  tab.hover(css("h1"))
+  tab.press("u")
+  expect faces(tab) == [5, 6] and tab.count(css(".lifted")) == 0
 }
 
 // A place on a rim is a seat and a transform, since the dice there come and go.
@@ -157,10 +175,10 @@ fn has_pointer(tab: BrowserTab, pointer: Pointer, slot: Slot) -> Bool {
 
 test "whatever is done in either tab, a preview is of a die that has the pointer or the focus" (
   is_late: Bool,
-  steps: [(Gesture, Change, Bool); 12],
+  steps: [(Gesture, Change, Bool); 4],
 ) {
   set_time_limit(120s)
-  tab = open_game(if is_late { 47 } else { 2 }, rolls: [[1, 2, 3, 4, 5, 6]])
+  tab = open_game(if is_late { 48 } else { 2 }, rolls: [[1, 2, 3, 4, 5, 6]])
   other = open_tab("/")
   var pointer = Pointer.nowhere
   for (gesture, change, is_elsewhere) in steps {

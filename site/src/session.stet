@@ -15,10 +15,12 @@ pub live setup = @saved.value
 pub live current = @setup.replay()
 pub live is_rivals_turn = @setup.rival is not none and @current.turn() == :second
 
-// A person aims with the pointer or the focus. A rival shows its choice just before it takes it.
-var persons_aim: Slot? = none
+// A person aims in the tray with the pointer or the focus, and on their rim with the pointer. A
+// rival shows its choice just before it takes it.
+var tray_aim: Slot? = none
+var rim_aim: Slot? = none
 var rivals_aim: Pick? = none
-pub live aimed_slot = if @is_rivals_turn { @rivals_aim?.slot } else { @persons_aim }
+pub live aimed_slot = if @is_rivals_turn { @rivals_aim?.slot } else { @rim_aim else @tray_aim }
 
 pub live aimed_step = if @aimed_slot is some(slot) {
   @current.preview(Pick(slot, nudge: @chosen_nudge))
@@ -64,15 +66,34 @@ pub fn start(ring: Ring, rival: Rival?) {
   // If saving the last game's stars has failed so far, this is the last chance.
   keep_stars()
   @saved.set(deal(ring, rival))
-  @persons_aim = none
+  @tray_aim = none
   cancel_nudge()
   let_dice_settle()
 }
 
-pub fn aim(slot: Slot?) { @persons_aim = slot }
+pub fn aim(slot: Slot?) {
+  @tray_aim = slot
+  @rim_aim = none
+}
 
 pub fn aim_unless_aiming(slot: Slot) {
-  if @persons_aim is none { @persons_aim = slot }
+  if @tray_aim is none { @tray_aim = slot }
+}
+
+pub fn aim_on_rim(slot: Slot) {
+  @tray_aim = none
+  @rim_aim = slot
+}
+
+pub fn leave_rim() { @rim_aim = none }
+
+// A die that's removed never hears the pointer or the focus leave. A rim's dice are laid out afresh
+// at each change of the game or the nudge, and the tray goes when the game ends.
+task drop_aim_at_removed_die {
+  restart on @setup, @persons_nudge
+
+  leave_rim()
+  if @current.is_over() { @tray_aim = none }
 }
 
 pub fn toggle_nudge(nudge: Nudge) {
@@ -98,7 +119,7 @@ fn play(chosen: Pick) {
   (seen, roll_index, moves_before) = (@setup, @current.roll_index(), @current.moves.size)
   @saved.change(it => it.add_pick(chosen, seen))
   cancel_nudge()
-  if @persons_aim == chosen.slot { @persons_aim = none }
+  if @tray_aim == chosen.slot { @tray_aim = none }
   if @current.roll_index() != roll_index { let_dice_settle() }
 
   // If another tab has just undone a pick, the last move is an old one.
