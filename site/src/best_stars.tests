@@ -2,6 +2,7 @@ import json { Json }
 import test_tabs { BrowserTab, css }
 import ./game { Seat }
 import ./helpers { drafted }
+import ./hoop { wound }
 import ./pages { open_record, take_dice }
 import ./record { Record }
 import ./ring { Die, Ring }
@@ -85,4 +86,89 @@ test "with no list of stars to read, the gallery starts empty and says why" {
   tab.reload()
   expect gallery(tab) == ([98], list_lost)
   expect tab.stored(:local, "shelf.unread") == damaged
+}
+
+// Follows `route` down from here as far as it goes, and puts this value there.
+fn damage(edit tree: json.Tree, take path: List<Text>, route: [u8], value: Str) {
+  for turn in route {
+    steps = tree.edit_at(path.map(step => step[..]), part => steps_into(part)) else break
+    if steps.is_empty() { break }
+    path.push(steps[Int(turn) % steps.size])
+  }
+
+  _ = tree.put_at(path.map(step => step[..]), json.parse(value).tree())
+}
+
+fn steps_into(tree: json.Tree) -> List<Text> {
+  var steps = List<Text>()
+  for _ in tree.root().as_list() else json.no_items { steps.push("{steps.size}") }
+  for member in tree.root().as_object() else json.no_members { steps.push(member.name) }
+  steps
+}
+
+fn readable_stars(shelf: Str) -> List<SavedStar> {
+  var found = List<SavedStar>()
+  doc = json.parse(shelf)
+  for item in doc.at("stars").items() {
+    if json.try_decode<SavedStar>(item.json()) is some(star) { found.push(star) }
+  }
+
+  found
+}
+
+fn SavedStar.score(self) -> Int { wound(@dice, ring: @ring).score() }
+
+type Depth = Int where 0 <= it <= 4
+data Harm { is_to_undo: Bool, route: [u8; 4], depth: Depth, value: Junk }
+
+// Some of these can be read in some places, as a 3 can among dice.
+table Junk | json: Str {
+  nine     | "9"
+  three    | "3"
+  null     | "null"
+  list     | "[]"
+  word     | `"tight"`
+}
+
+test "whatever is damaged, a readable star leaves only for better ones, or if its ending is undone" (
+  harms: [Harm; 2],
+  is_reloaded: Bool,
+  is_undone: Bool,
+) {
+  set_time_limit(120s)
+  tab = open_with_gallery(`{"stars":` + eight_stars() + "}")
+  finish(tab)
+  var tree = json.parse(tab.stored(:local, "shelf") else "").tree()
+  games_star = readable_stars(tree.json())[4]
+  for harm in harms {
+    (part, depth) = if harm.is_to_undo {
+      ("last_game", harm.depth)
+    } else {
+      ("stars", harm.depth + 1)
+    }
+
+    damage(edit tree, [part], harm.route[..min(depth, 4)], harm.value.json)
+  }
+
+  // Without a reload, the page doesn't hear of the damage until it next saves.
+  readable = readable_stars(tree.json())
+  tab.store(:local, "shelf", tree.json(), is_heard: false)
+  if is_reloaded { tab.reload() }
+  if is_undone {
+    tab.click("Undo")
+  } else {
+    tab.click("Play again")
+    tab.click("Roll the dice")
+  }
+
+  kept = readable_stars(tab.stored(:local, "shelf") else "")
+  expect not (is_undone and kept.has(games_star))
+  for star in readable {
+    expect kept.has(star)
+      or (is_undone and star == games_star)
+      or kept.count(other => other.score() >= star.score()) == 8
+  }
+
+  warning = if kept.size < 8 and readable.size < 8 { star_lost } else { "" }
+  expect gallery(tab) == (kept.map(star => star.score()), warning)
 }
