@@ -97,14 +97,15 @@ it prefers no nudge, then the first die, then −1.
 
 - Nudges outlast a reload and reach another tab. Games and stars from before there were nudges open
   with the same rings and scores, and an unfinished game goes on with three nudges each.
-- The page from before nudges can't read a game that this one has saved, though it reads the stars.
-- The gallery also saves what it held before the last game ended, for an undo to bring back. The page
-  from before Undo reads the gallery but doesn't keep that, so a star that it pushed out stays out.
+- The gallery also saves what it held before the last game ended, for an undo to bring back.
+- Older versions of the page aren't catered for, and may not read what this one saves.
 - An illegal saved pick is skipped, and so is one with an illegal nudge. The later picks then go to
   the other player. The page itself never saves such a pick.
 - A rival's star isn't kept in the gallery. It can be saved only until the next game begins.
-- A damaged gallery isn't salvaged. One star that can't be read hides them all, and the next finished
-  game starts a new gallery. The old text stays in storage as "shelf.unread".
+- A star that can't be read is left out of the gallery, and isn't repaired. The rest are shown and
+  kept, whatever has happened to what's saved for Undo. If the text isn't JSON, or has no list of
+  stars, the gallery starts empty. Either way, Best stars says so until it's full again, and the old
+  text is set aside in storage as "shelf.unread" when the gallery is next saved.
 
 ### Where the brief was silent
 
@@ -178,13 +179,17 @@ what they leave out.
 **The gallery** (keepsake.stet)
 
 - A player's star has the same threads and score as their ring in the game.
-- Adding a new star leaves at most eight, with the highest first. It never makes a second copy of one.
-  It drops a star only if the eight that stay score at least as much. That a game's end adds its
-  stars, and takes away no others, is only tested.
+- Adding new stars leaves at most eight, with the highest first. It never adds one that's there.
+- A game's end adds its people's stars. It leaves out or drops a star only if the eight that stay
+  score at least as much.
+- Undoing an ending keeps every star but those that the gallery noted for that ending, unless eight
+  as good stay. That holds whatever else is missing from what's saved for Undo.
 - Ending a game and then undoing that leaves the gallery with the stars that it had, in order,
   provided that none of them was from that game.
 - An unfinished game leaves the gallery alone, unless it has the same dice as the last game to end.
   The gallery takes that for an undo.
+
+Reading a damaged gallery is only tested.
 
 The compiler also checks that the page draws random numbers only to deal a whole game, and never
 while it saves a pick, undoes one or takes a rival's turn.
@@ -195,7 +200,7 @@ while it saves a pick, undoes one or takes a rival's turn.
   answer and saves it is only tested. That includes a rival choosing again when another tab changes
   the game.
 - They don't cover the browser's storage. If two tabs save within a few milliseconds, one change can
-  be lost. If a save can't be read, the page opens with a new game or an empty gallery.
+  be lost. If a saved game can't be read, the page opens with a new one.
 - They don't show that the code always gives an answer. It could hang, or stop at a number or an index
   that's out of range. Those are checked as it runs, wherever they aren't proved safe.
 
@@ -212,6 +217,8 @@ while it saves a pick, undoes one or takes a rival's turn.
 - That the gallery keeps only people's stars from finished games. If saving them fails, the page
   tries again when it opens on that game, and before the next one begins. That the older of two tied
   stars stays ahead.
+- That a damaged gallery keeps each star that can be read, with junk in generated places, and says
+  what's left out.
 - That the page tells the gallery of an undo, even with two tabs, full storage or a reload between.
   That the scores, the chart and the saved picture show no undone pick.
 - That after each undo in a whole game, the page says just what it did before that pick. That an undo

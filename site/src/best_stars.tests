@@ -41,10 +41,7 @@ fn eight_stars() -> Text {
 // In this game against a rival, `finish` makes your last pick, and you end with 98 points.
 fn open_with_gallery(shelf: Str) -> BrowserTab {
   yours: List<Die> = [5, 2, 4, 5, 4, 5, 1, 5, 5, 5, 4, 6, 3, 4, 5, 4, 6, 1, 6, 2, 1, 1, 1, 2]
-  tab = open_record(Record { ..drafted(yours, [1; 24], [5]), rival: :bobbin })
-  tab.store(:local, "shelf", shelf)
-  tab.reload()
-  tab
+  open_record(Record { ..drafted(yours, [1; 24], [5]), rival: :bobbin }, shelf: shelf)
 }
 
 fn finish(tab: BrowserTab) { take_dice(tab, [3]) }
@@ -78,6 +75,40 @@ test "damage to what's kept for Undo hides no star" {
   expect tab.stored(:local, "shelf.unread") == damaged
 }
 
+test "opening on the last game to end neither repairs a damaged star nor hides the warning" {
+  tab = open_with_gallery(`{"stars":` + eight_stars() + "}")
+  finish(tab)
+  var tree = json.parse(tab.stored(:local, "shelf") else "").tree()
+
+  // The page from before this one didn't save which stars a game offered.
+  if each(false, true) { _ = tree.remove_at(["last_game", "offered"]) }
+  (place, shown, undone) = each(
+    ("0", [138, 128, 113, 98, 85, 72, 66], scores[1..]),
+    ("4", [140, 138, 128, 113, 85, 72, 66], scores),
+  )
+  _ = tree.put_at(["stars", place, "dice", "0"], json.from_int(9))
+  tab.store(:local, "shelf", tree.json())
+  for _ in 0..2 {
+    expect gallery(tab) == (shown, star_lost)
+    tab.reload()
+  }
+
+  tab.click("Undo")
+  expect gallery(tab).0 == undone
+}
+
+test "an undo keeps a star whose twin in what's kept for Undo is damaged" {
+  tab = open_with_gallery(`{"stars":` + eight_stars() + "}")
+  finish(tab)
+  var tree = json.parse(tab.stored(:local, "shelf") else "").tree()
+  if each(false, true) { _ = tree.remove_at(["last_game", "offered"]) }
+  _ = tree.put_at(["last_game", "stars_before", "0", "dice", "0"], json.from_int(9))
+  tab.store(:local, "shelf", tree.json())
+  tab.reload()
+  tab.click("Undo")
+  expect gallery(tab) == (scores, "")
+}
+
 test "with no list of stars to read, the gallery starts empty and says why" {
   damaged = each("", "[", "[]", "null", `{}`, `{"stars":null}`, `{"stars":7}`, `{"starz":[]}`)
   tab = open_with_gallery(damaged)
@@ -89,7 +120,7 @@ test "with no list of stars to read, the gallery starts empty and says why" {
 }
 
 // Follows `route` down from here as far as it goes, and puts this value there.
-fn damage(edit tree: json.Tree, take path: List<Text>, route: [u8], value: Str) {
+fn put_junk(edit tree: json.Tree, take path: List<Text>, route: [u8], value: Str) {
   for turn in route {
     steps = tree.edit_at(path.map(step => step[..]), part => steps_into(part)) else break
     if steps.is_empty() { break }
@@ -147,7 +178,7 @@ test "whatever is damaged, a readable star leaves only for better ones, or if it
       ("stars", harm.depth + 1)
     }
 
-    damage(edit tree, [part], harm.route[..min(depth, 4)], harm.value.json)
+    put_junk(edit tree, [part], harm.route[..min(depth, 4)], harm.value.json)
   }
 
   // Without a reload, the page doesn't hear of the damage until it next saves.

@@ -6,9 +6,9 @@ fn star(winder: Str, take dice: List<Die>) -> Keepsake {
 
 test "a full shelf drops its lowest star, and the newest of those that tie" {
   var shelf = Shelf()
-  for i in 1..=9 { shelf.offer(star("{i}", [3, 3, 4])) }
-  shelf.offer(star("best", [4, 4, 4, 4, 5]))
-  shelf.offer(star("best", [4, 4, 4, 4, 5]))
+  for i in 1..=9 { shelf.offer([star("{i}", [3, 3, 4])]) }
+  shelf.offer([star("best", [4, 4, 4, 4, 5])])
+  shelf.offer([star("best", [4, 4, 4, 4, 5])])
   expect shelf.stars.map(it => it.winder) == ["best", "1", "2", "3", "4", "5", "6", "7"]
 }
 
@@ -18,7 +18,7 @@ test "a star is wound again on its own ring" {
 
 test "an undone ending gives back the stars that it pushed off a full shelf" {
   var shelf = Shelf()
-  for i in 1..=8 { shelf.offer(star("{i}", [3, 3, 4])) }
+  for i in 1..=8 { shelf.offer([star("{i}", [3, 3, 4])]) }
   var record = Record { ..seeded_record(:classic, 1), rival: each(none, :tassel) }
   before = copy shelf
 
@@ -38,4 +38,21 @@ test "a later game, finished or not, takes down no star of an earlier one" {
   later.undo(copy later)
   shelf.follow(later)
   expect shelf.stars == earlier_stars and earlier_stars.size == 2
+}
+
+test "a second ending replaces the first, though the shelf never heard of the undo" {
+  first = seeded_record(:classic, 1)
+  var second = copy first, shelf = Shelf()
+  second.undo(first)
+  other_pick = second.replay()
+      .legal_picks()
+      .first_where(
+        pick => pick != first.picks[49]
+          and second.replay().preview(pick)?.die != first.replay().moves[49].step.die
+      )
+    else panic("there's no other pick")
+  second.picks.push(other_pick)
+  shelf.follow(first)
+  shelf.follow(second)
+  expect shelf.stars.size == 2 and peoples_stars(second).all(it => shelf.stars.has(it))
 }

@@ -18,8 +18,9 @@ pub fn open_game(picks: Int, rolls: [Roll] = opening, rival: Rival? = none) -> B
   open_record(record)
 }
 
-pub fn open_record(record: Record) -> BrowserTab {
+pub fn open_record(record: Record, shelf: Str? = none) -> BrowserTab {
   tab = open_blank_tab()
+  tab.store(:local, "shelf", shelf)
   tab.store(:local, "game", json.encode(record))
 
   // Sound would move the test from the simulated browser to Chromium, which is slower.

@@ -135,7 +135,7 @@ pub fn undo() {
   if not @can_undo { return }
   seen = @setup
 
-  // A tab with the page from before Undo may have saved the stars, but not which game they're from.
+  // The gallery may have lost its note of which game the stars are from.
   keep_stars()
   @saved.change(it => it.undo(seen))
   cancel_nudge()
