@@ -1,7 +1,7 @@
 import json
-import test_tabs { css, open_tab, wait }
+import test_tabs { BrowserTab, css, open_blank_tab, open_tab, wait }
 import ./helpers { rolls_from, seeded_rolls }
-import ./pages { open_game, points, saved_game, take_dice }
+import ./pages { faces, open_game, points, saved_game, saved_winders, take_dice }
 import ./rival { Rival }
 
 with test_tabs
@@ -131,6 +131,37 @@ test "a whole game against the rival, with the sound on, takes 25 picks" {
 
   expect tab.is_visible("Play again") and tab.count(css(".save")) == 2
   expect tab.browser_messages() == []
+}
+
+// This is a first visit with the page's own dice, in silence.
+fn first_visit() -> BrowserTab {
+  tab = open_blank_tab()
+  tab.store(:local, "sound", "false")
+  tab.visit("/")
+  tab
+}
+
+fn take_free_dice(tab: BrowserTab, count: Int) {
+  for _ in 0..count {
+    tab.press("{faces(tab)[0]}")
+    wait(3s)
+  }
+}
+
+test "deleting the saved game deals new dice, and leaves the last game's star" {
+  set_time_limit(120s)
+  tab = first_visit()
+  first_dice = saved_game(tab).rolls
+  take_free_dice(tab, 25)
+  tab.click("Play again")
+  tab.click("Roll the dice")
+  tab.store(:local, "game", none)
+  expect saved_winders(tab) == ["You"]
+  expect saved_game(tab).rolls != first_dice and faces(tab) == saved_game(tab).rolls[0]
+  expect tab.texts(css(".picks")) == ["25 picks left", "25 picks left"]
+  tab.reload()
+  tab.click("Best stars")
+  expect tab.texts(css("dialog small")) == ["Wound by you against Bobbin"]
 }
 
 test "random clicks, keys and reloads never break the page" {
