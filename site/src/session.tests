@@ -1,5 +1,6 @@
 import json
 import test_tabs { BrowserTab, css, open_blank_tab, open_tab, wait }
+import ./game { Rolls }
 import ./helpers { rolls_from, seeded_rolls }
 import ./pages { faces, open_game, points, saved_game, saved_winders, take_dice }
 import ./rival { Rival }
@@ -162,6 +163,40 @@ test "deleting the saved game deals new dice, and leaves the last game's star" {
   tab.reload()
   tab.click("Best stars")
   expect tab.texts(css("dialog small")) == ["Wound by you against Bobbin"]
+}
+
+type Event = pick | new_game | delete | delete_unheard | damage_and_delete
+
+test "however often the saved game goes, no game's dice come back, and every tab has the new ones" {
+  set_time_limit(120s)
+  tab = first_visit()
+  tabs = if each(false, true) { [tab, open_tab("/")][..] } else { [tab][..] }
+  var dealt: List<Rolls> = [saved_game(tab).rolls]
+  for event in [each(Event.all), each(Event.all), Event.delete] {
+    match event {
+      :pick => take_free_dice(tab, 1)
+      :new_game => {
+        tab.click("New game")
+        tab.click("Roll the dice")
+      }
+      :delete => tab.store(:local, "game", none)
+      :delete_unheard => {
+        tab.store(:local, "game", none, is_heard: false)
+        take_free_dice(tab, 1)
+      }
+      :damage_and_delete => {
+        tab.store(:local, "game", "damaged")
+        tab.store(:local, "game", none)
+      }
+    }
+
+    wait(1s)
+    if event == :pick { continue }
+    game = saved_game(tab)
+    expect game.picks.is_empty() and not dealt.has(game.rolls)
+    for shown in tabs { expect faces(shown) == game.rolls[0] }
+    dealt.push(game.rolls)
+  }
 }
 
 test "random clicks, keys and reloads never break the page" {
