@@ -99,6 +99,10 @@ it prefers no nudge, then the first die, then −1.
   with the same rings and scores, and an unfinished game goes on with three nudges each.
 - The gallery also saves what it held before the last game ended, for an undo to bring back.
 - Older versions of the page aren't catered for, and may not read what this one saves.
+- If the saved game is deleted, the page deals a new one as on a first visit, and the gallery stays
+  as it is.
+- While storage is full, the game goes on unsaved. A reload or another tab then has the game as it
+  was last saved, which may be in an earlier roll.
 - An illegal saved pick is skipped, and so is one with an illegal nudge. The later picks then go to
   the other player. The page itself never saves such a pick.
 - A rival's star isn't kept in the gallery. It can be saved only until the next game begins.
@@ -213,7 +217,7 @@ while it saves a pick, undoes one or takes a rival's turn.
   generated positions. They close, block and avoid snaps in set positions, and on 13 pegs each beats
   the one before it in most of 400 games.
 - That a game is saved from its deal, except that an old save that can't be read is left alone until
-  someone plays. That the page asks the rival you chose, and shows no later roll.
+  someone plays. That a deleted game's dice never come back. That the page asks the rival you chose, and shows no later roll.
 - That the gallery keeps only people's stars from finished games. If saving them fails, the page
   tries again when it opens on that game, and before the next one begins. That the older of two tied
   stars stays ahead.

@@ -8,8 +8,10 @@ import ./ring { Ring }
 import ./rival { Rival }
 import ./sound
 
-var first_deal = deal(:classic, :bobbin)
-live saved = storage.slot("game", @first_deal, on.outside_change: cancel_nudge())
+// This is the game whenever none is saved. Its dice are always new, since the gallery knows a game
+// by its dice, and a player would know the rolls of an old one.
+var spare_deal = deal(:classic, :bobbin)
+live saved = storage.slot("game", @spare_deal, on.outside_change: cancel_nudge())
 
 pub live setup = @saved.value
 pub live current = @setup.replay()
@@ -54,11 +56,15 @@ fn roll_dice() -> Roll {
   roll
 }
 
-// Until the first deal is saved, a reload or another tab would deal its own. An empty change saves
-// it, and spares both another tab's game and one that this version can't read.
-task save_first_deal {
+// Until the spare deal is saved, a reload or another tab would deal its own. An empty change saves
+// it, and leaves alone both another tab's game and one that this version can't read.
+task save_or_replace_spare_deal {
+  restart on @saved.found?.rolls, @saved.is_unreadable
+
   if @saved.found is none {
     @saved.change(_ => {})
+  } else {
+    @spare_deal = deal(:classic, :bobbin)
   }
 }
 

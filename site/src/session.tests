@@ -182,7 +182,9 @@ test "however often the saved game goes, no game's dice come back, and every tab
       :delete => tab.store(:local, "game", none)
       :delete_unheard => {
         tab.store(:local, "game", none, is_heard: false)
-        take_free_dice(tab, 1)
+
+        // A second tab does hear it, and deals. A tab by itself finds out when it picks.
+        if tabs.size == 1 { take_free_dice(tab, 1) }
       }
       :damage_and_delete => {
         tab.store(:local, "game", "damaged")
