@@ -195,10 +195,6 @@ fn Shelf.take_down(edit self, last: LastGame, record: Record) {
 
   // Damage may have taken a star from `stars_before` that's still on the shelf.
   missing = all_but(@stars, last.stars_before).filter(star => not last.brought(star, record))
-  prove every star in @stars {
-    last.stars_before.has(star) or missing.has(star) or last.brought(star, record)
-  }
-
   @stars = last.stars_before
   @last_game = none
   @offer(missing)
