@@ -184,8 +184,8 @@ what they leave out.
 
 - A player's star has the same threads and score as their ring in the game.
 - Adding new stars leaves at most eight, with the highest first. It never adds one that's there.
-- A game's end adds its people's stars. It leaves out or drops a star only if the eight that stay
-  score at least as much.
+- A game's end adds the stars that it offers. It leaves out or drops a star only if the eight that
+  stay score at least as much.
 - Undoing an ending keeps every star but those that the gallery noted for that ending, unless eight
   as good stay. That holds whatever else is missing from what's saved for Undo.
 - Ending a game and then undoing that leaves the gallery with the stars that it had, in order,
@@ -193,7 +193,8 @@ what they leave out.
 - An unfinished game leaves the gallery alone, unless it has the same dice as the last game to end.
   The gallery takes that for an undo.
 
-Reading a damaged gallery is only tested.
+Which stars a game offers is only tested. So are reading a damaged gallery, and a second ending when
+the gallery missed the undo between.
 
 The compiler also checks that the page draws random numbers only to deal a whole game, and never
 while it saves a pick, undoes one or takes a rival's turn.

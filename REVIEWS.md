@@ -1,5 +1,8 @@
 # Reviews
 
+The bugs, the fault and the ten questions below have all been settled, by the ticket "Five faults".
+README.md has the rules as they now are.
+
 ## 2027-01-08, at 3bbb961, a second look
 
 **I found two bugs.** Both can make a player take a die that they didn't mean to. I found no wrong
