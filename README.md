@@ -218,7 +218,8 @@ while it saves a pick, undoes one or takes a rival's turn.
   generated positions. They close, block and avoid snaps in set positions, and on 13 pegs each beats
   the one before it in most of 400 games.
 - That a game is saved from its deal, except that an old save that can't be read is left alone until
-  someone plays. That a deleted game's dice never come back. That the page asks the rival you chose, and shows no later roll.
+  someone plays. That a deleted game's dice never come back. That the page asks the rival you
+  chose, and shows no later roll.
 - That the gallery keeps only people's stars from finished games. If saving them fails, the page
   tries again when it opens on that game, and before the next one begins. That the older of two tied
   stars stays ahead.
