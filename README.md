@@ -107,9 +107,10 @@ it prefers no nudge, then the first die, then −1.
   the other player. The page itself never saves such a pick.
 - A rival's star isn't kept in the gallery. It can be saved only until the next game begins.
 - A star that can't be read is left out of the gallery, and isn't repaired. The rest are shown and
-  kept, whatever has happened to what's saved for Undo. If the text isn't JSON, or has no list of
-  stars, the gallery starts empty. Either way, Best stars says so until it's full again, and the old
-  text is set aside in storage as "shelf.unread" when the gallery is next saved.
+  kept, whatever has happened to what's saved for Undo. If the text has no list of stars, the gallery
+  starts empty. Text that isn't JSON has none, even if it's only cut short. Either way, Best stars
+  says so whenever that gallery isn't full, and the old text is set aside in storage as
+  "shelf.unread" when the gallery is next saved.
 
 ### Where the brief was silent
 
