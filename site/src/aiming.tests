@@ -122,6 +122,22 @@ test "when a rival brings a new roll, a pointer that rests on a die outranks the
   expect tab.attribute(css(".lifted"), "id") == if is_pointing { "die-0" } else { "die-3" }
 }
 
+test "a nudge changes the preview of the die that's pointed at in the tray" {
+  tab = open_game(0, rolls: [[1, 2, 3, 4, 5, 6]])
+  tab.hover("Skip 4")
+  expect tab.texts(css(".forecast")) == ["Skip 4 pegs, crossing nothing."]
+  tab.press("+")
+  expect tab.texts(css(".forecast")) == ["Skip 5 pegs, crossing nothing."]
+}
+
+test "a nudge ends the preview of a rim die, or of a die that can't go that way" {
+  tab = open_game(0, rolls: [[1, 2, 3, 4, 5, 6]])
+  tab.hover(each(css("#die-5"), css(".seat-first {rim_die(4)}")))
+  expect tab.count(css(".lifted")) == 1 and tab.count(css(".aim")) == 1
+  tab.press("+")
+  expect tab.count(css(".lifted, .aim")) == 0 and not tab.has_text(css(".forecast"), "Skip")
+}
+
 test "a rim die that goes from under the pointer takes its preview with it" {
   tab = open_game(0, rolls: [[1, 2, 3, 4, 5, 6]])
   tab.click(css("#die-0"))

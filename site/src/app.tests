@@ -1,5 +1,5 @@
-import test_tabs { css, open_blank_tab, open_tab, wait }
-import ./pages { open_game, points, saved_game, take_dice }
+import test_tabs { BoundingBox, css, open_blank_tab, open_tab, wait }
+import ./pages { faces, open_game, points, saved_game, take_dice }
 
 with test_tabs
 
@@ -114,6 +114,18 @@ test "the game goes on when the browser can't save it" {
   expect points(tab) == ["0", "11", "0", "0"]
 }
 
+test "while storage is full, a reload goes back to the last save, even in an earlier roll" {
+  tab = open_game(0, rolls: [[1, 2, 3, 4, 5, 6]])
+  for key in ["1", "2", "3", "4"] { tab.press(key) }
+  tab.set_storage_full(true)
+  tab.press("5")
+  expect tab.is_visible("Moon, take a die") and tab.is_visible("Roll 2 of 10")
+  expect tab.attribute("Undo", "aria-disabled") == "true"
+  tab.reload()
+  expect tab.is_visible("Sun, take a die") and tab.is_visible("Roll 1 of 10")
+  expect faces(tab) == [5, 6] and tab.texts(css(".picks")) == ["23 picks left", "23 picks left"]
+}
+
 test "a damaged save gives way to a new game" {
   tab = open_blank_tab()
   damaged = `{"ring":"classic","rolls":[[9]],"picks":[0]}`
@@ -162,12 +174,46 @@ test "keys don't play the game behind a dialog" {
   expect tab.count(css(".taken")) == 1
 }
 
+test "with Ctrl or Alt, a number takes no die, and U undoes nothing" {
+  modifier = each("ctrl", "alt")
+  tab = open_game(0, rolls: [[1, 2, 3, 4, 5, 6]])
+  tab.press("{modifier}+4")
+  expect tab.texts(css(".picks")) == ["25 picks left", "25 picks left"]
+  for key in ["4", "{modifier}+u"] { tab.press(key) }
+  expect tab.texts(css(".picks")) == ["24 picks left", "25 picks left"]
+}
+
 test "muting outlasts a reload" {
   tab = open_tab("/")
   tab.click("Mute")
   tab.reload()
   tab.click("Unmute")
   expect tab.is_visible("Mute")
+}
+
+type Arrangement = stacked | tray_below | tray_between
+
+fn is_above(a: BoundingBox, b: BoundingBox) -> Bool { a.y + a.height <= b.y }
+fn is_left_of(a: BoundingBox, b: BoundingBox) -> Bool { a.x + a.width <= b.x }
+
+test "the hoops and the tray change places at widths of 620 and 1100" {
+  set_time_limit(120s)
+  (width, height, arrangement) = each(
+    (619, 900, Arrangement.stacked),
+    (620, 900, Arrangement.tray_below),
+    (1099, 1200, Arrangement.tray_below),
+    (1100, 1200, Arrangement.tray_between),
+  )
+  tab = open_game(0, rolls: [[1, 2, 3, 4, 5, 6]])
+  tab.resize(width, height)
+  sun = tab.bounding_box(css(".seat-first .hoop"))
+  moon = tab.bounding_box(css(".seat-second .hoop"))
+  tray = tab.bounding_box(css(".tray"))
+  expect match arrangement {
+    :stacked => is_above(moon, sun) and is_above(sun, tray)
+    :tray_below => is_left_of(sun, moon) and sun.y == moon.y and is_above(sun, tray)
+    :tray_between => is_left_of(sun, tray) and is_left_of(tray, moon) and sun.y == moon.y
+  }
 }
 
 test "the hoops, the dice and the nudge buttons fit the screen, without overlapping" {

@@ -66,6 +66,17 @@ test "one damaged star is left out, and the other seven are kept" {
   expect tab.stored(:local, "shelf.unread") == damaged
 }
 
+test "the notice of damage comes back when an undo leaves the gallery short again" {
+  tab = open_with_gallery(`{"stars":` + eight_stars().replace("[1,5,6,", "[9,5,6,") + "}")
+  finish(tab)
+  expect gallery(tab) == ([138, 128, 113, 98, 85, 72, 66, 45], "")
+  tab.press("u")
+  for _ in 0..2 {
+    expect gallery(tab) == ([138, 128, 113, 85, 72, 66, 45], star_lost)
+    tab.reload()
+  }
+}
+
 test "damage to what's kept for Undo hides no star" {
   damaged = `{"stars":` + eight_stars() + `,"last_game":{"rolls":[[9]],"stars_before":[]}}`
   tab = open_with_gallery(damaged)
@@ -115,6 +126,15 @@ test "with no list of stars to read, the gallery starts empty and says why" {
   expect gallery(tab) == ([], list_lost)
   finish(tab)
   tab.reload()
+  expect gallery(tab) == ([98], list_lost)
+  expect tab.stored(:local, "shelf.unread") == damaged
+}
+
+test "text that lacks only its last character has no list of stars" {
+  damaged = `{"stars":` + eight_stars()
+  tab = open_with_gallery(damaged)
+  expect gallery(tab) == ([], list_lost)
+  finish(tab)
   expect gallery(tab) == ([98], list_lost)
   expect tab.stored(:local, "shelf.unread") == damaged
 }

@@ -2,7 +2,9 @@ import json
 import test_tabs { BrowserTab, css, open_blank_tab, open_tab, wait }
 import ./game { Rolls }
 import ./helpers { rolls_from, seeded_rolls }
-import ./pages { faces, open_game, points, saved_game, saved_winders, take_dice }
+import ./pages {
+  chosen, faces, nudges, open_game, open_record, points, saved_game, saved_winders, take_dice,
+}
 import ./rival { Rival }
 
 with test_tabs
@@ -43,6 +45,17 @@ test "neither the page nor the rival's pick gives away a later roll" {
   }
 
   expect screens[0] == screens[1]
+}
+
+test "a rival takes its turn behind a dialog, and that can be undone once it's closed" {
+  tab = open_game(0, rolls: [[1, 2, 3, 4, 5, 6]], rival: :tassel)
+  for key in ["3", "?"] { tab.press(key) }
+  wait(3s)
+  expect tab.texts(css("dialog h2")) == ["How to play"]
+  expect tab.texts(css(".moves p")) == ["You took a 3.", "Tassel took a 1."]
+  tab.click("Got it")
+  tab.press("u")
+  expect tab.is_visible("Take a die") and faces(tab) == [1, 2, 3, 4, 5, 6]
 }
 
 test "a person can't pick for the rival" {
@@ -163,6 +176,17 @@ test "deleting the saved game deals new dice, and leaves the last game's star" {
   tab.reload()
   tab.click("Best stars")
   expect tab.texts(css("dialog small")) == ["Wound by you against Bobbin"]
+}
+
+test "when another tab removes the game, the page is as on a first visit, with no nudge chosen" {
+  tab = open_record(Record { ring: :wide, rival: none, rolls: rolls_from([[1, 2, 3, 4, 5, 6]]) })
+  for key in ["1", "2", "+"] { tab.press(key) }
+  expect chosen(tab) == ["+1"]
+  tab.store(:local, "game", none)
+  expect tab.texts(css(".player h2")) == ["You", "Bobbin"]
+  expect tab.count(css(".seat-first .peg")) == 13
+  expect tab.texts(css(".picks")) == ["25 picks left", "25 picks left"]
+  expect nudges(tab) == ["3 nudges", "3 nudges"] and chosen(tab) == []
 }
 
 type Event = pick | new_game | delete | delete_unheard | damage_and_delete
