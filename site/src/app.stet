@@ -1,6 +1,6 @@
 import icons { Icon }
 import widgets/shortcuts
-import ./gallery { Gallery }
+import ./gallery_dialog { GalleryDialog }
 import ./hints
 import ./hoop_picture { Materials }
 import ./how_to_play { HowToPlay }
@@ -77,7 +77,7 @@ view Page() {
     if @popup is some(popup) {
       match popup {
         :new_game => <NewGame on.close={@popup = none}/>
-        :gallery => <Gallery on.close={@popup = none}/>
+        :gallery => <GalleryDialog on.close={@popup = none}/>
         :rules => <HowToPlay on.close={@popup = none}/>
       }
     }

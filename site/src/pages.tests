@@ -3,7 +3,7 @@ import json
 import test_tabs { BrowserTab, css, open_blank_tab, wait }
 import ./game { Pick, Roll, picks_per_roll }
 import ./helpers { rolls_from }
-import ./keepsake { Shelf }
+import ./gallery { Gallery }
 import ./record { Record }
 import ./rival { Rival }
 
@@ -35,7 +35,7 @@ pub fn saved_game(tab: BrowserTab) -> Record {
 
 pub fn saved_winders(tab: BrowserTab) -> List<Text> {
   text = tab.stored(:local, "shelf") else return []
-  json.decode<Shelf>(text).stars.map(star => star.winder)
+  json.decode<Gallery>(text).keepsakes.map(it => it.winder)
 }
 
 // Clicks each of these dice, at a person's pace.

@@ -53,7 +53,7 @@ pub view Player(seat: Seat) {
     if @is_over {
       <footer>
         <p class="breakdown">{words.breakdown(@hoop)}</p>
-        <SaveButton star={Keepsake(session.setup, seat)}/>
+        <SaveButton keepsake={Keepsake(session.setup, seat)}/>
       </footer>
     } else {
       <BonusLadder strands_if_closed={@hoop.thread.strands.size + 1}/>

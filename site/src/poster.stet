@@ -1,4 +1,4 @@
-// A player's star as a picture to download. Threads that snapped or never closed show faintly
+// A keepsake as a picture to download. Threads that snapped or never closed show faintly
 // behind the others, so even a player who banked nothing has something to keep.
 import markup
 import ./dyes { dye }
@@ -10,12 +10,12 @@ import ./ring { Ring }
 import ./thread { Thread }
 import ./words
 
-pub fn file_name(star: Keepsake) -> Text {
-  "peg-star-{star.name().lower_ascii()}-{star.hoop().score()}.svg"
+pub fn file_name(keepsake: Keepsake) -> Text {
+  "peg-star-{keepsake.name().lower_ascii()}-{keepsake.hoop().score()}.svg"
 }
 
-pub fn svg(star: Keepsake) -> Text {
-  hoop = star.hoop()
+pub fn svg(keepsake: Keepsake) -> Text {
+  hoop = keepsake.hoop()
   picture: Html = """
     <svg xmlns="http://www.w3.org/2000/svg" viewBox="-135 -135 270 340" width="810" height="1020">
       <radialGradient id="sky" cy="0.4" r="0.7">
@@ -24,15 +24,15 @@ pub fn svg(star: Keepsake) -> Text {
       <filter id="glow"><feGaussianBlur stdDeviation="2.5"/></filter>
       <rect x="-135" y="-135" width="270" height="340" fill="url(#sky)"/>
       <g fill="none" stroke="#b9854f"><circle r="112" stroke-width="1.6"/><circle r="116" stroke-width="0.4"/></g>
-      <g id="loose" fill="none" stroke-width="0.5" opacity="{if hoop.stars.is_empty() { 80 } else { 20 }}%">{paths(hoop.ring, star.seat, hoop.snapped + [hoop.thread])}</g>
-      <g fill="none" stroke-width="2" filter="url(#glow)">{paths(hoop.ring, star.seat, hoop.stars)}</g>
-      <g id="stars" fill-opacity="0.1" fill-rule="evenodd" stroke-linejoin="round">{paths(hoop.ring, star.seat, hoop.stars, is_filled: true)}</g>
+      <g id="loose" fill="none" stroke-width="0.5" opacity="{if hoop.stars.is_empty() { 80 } else { 20 }}%">{paths(hoop.ring, keepsake.seat, hoop.snapped + [hoop.thread])}</g>
+      <g fill="none" stroke-width="2" filter="url(#glow)">{paths(hoop.ring, keepsake.seat, hoop.stars)}</g>
+      <g id="stars" fill-opacity="0.1" fill-rule="evenodd" stroke-linejoin="round">{paths(hoop.ring, keepsake.seat, hoop.stars, is_filled: true)}</g>
       <g id="crossings" fill="#fff">{banked_crossings(hoop)}</g>
       <g id="pegs" fill="#efd9a0">{pegs(hoop.ring)}</g>
       <g font-family="Palatino, Georgia, serif" text-anchor="middle" fill="#b4b9da">
-        <text y="152" font-size="24" fill="#f7efdd">{star.name()}</text>
+        <text y="152" font-size="24" fill="#f7efdd">{keepsake.name()}</text>
         <text y="170" font-size="9" fill="#ffd470">{words.points(hoop.score())} · {words.breakdown(hoop)}</text>
-        <text y="187" font-size="7">{star.credit()} · Peg Star Dice</text>
+        <text y="187" font-size="7">{keepsake.credit()} · Peg Star Dice</text>
       </g>
     </svg>
     """

@@ -1,6 +1,6 @@
 // The game that's being played. It's kept in the browser, so it outlasts a reload.
 import storage
-import ./best_stars
+import ./saved_gallery
 import ./game { Move, Pick, Roll, Slot, dice_per_roll, rolls_per_game }
 import ./nudge { Nudge }
 import ./record { Record }
@@ -151,13 +151,13 @@ pub fn undo() {
 task keep_gallery_in_step {
   restart on @setup
 
-  best_stars.follow(@setup)
+  saved_gallery.follow(@setup)
 }
 
 fn keep_stars() {
   // Another tab may have just undone the last pick.
   @saved.read_again()
-  best_stars.follow(@setup)
+  saved_gallery.follow(@setup)
 }
 
 action show_move(place: Int, move: Move) {

@@ -1,14 +1,16 @@
-// The best stars that people have wound in this browser.
+// The gallery that this browser keeps.
 import storage
-import ./keepsake { Shelf }
+import ./gallery { Gallery }
 import ./record { Record }
 
-live saved = storage.slot("shelf", Shelf(), from_text: salvage)
+const storage_key = "shelf"
 
-pub live stars = @saved.value.stars
+live saved = storage.slot(storage_key, Gallery(), from_text: salvage)
+
+pub live keepsakes = @saved.value.keepsakes
 pub live damage = @saved.value.damage_to_tell()
 
-fn salvage(text: Str) -> Shelf? { Shelf.salvage(text) }
+fn salvage(text: Str) -> Gallery? { Gallery.salvage(text) }
 
 // Most picks change nothing here, and so aren't worth a save, unless an earlier one has failed.
 pub fn follow(record: Record) {
@@ -20,7 +22,7 @@ pub fn follow(record: Record) {
 
 // A slot does this only for text that it can't read at all, and this one reads every text.
 fn set_damage_aside() {
-  if Storage.get(:local, "shelf") is some(text) and Shelf.is_damaged(text) {
-    _ = Storage.set(:local, "shelf.unread", text)
+  if Storage.get(:local, storage_key) is some(text) and Gallery.is_damaged(text) {
+    _ = Storage.set(:local, "{storage_key}.unread", text)
   }
 }
