@@ -5,6 +5,8 @@ import ./game { Rolls }
 import ./keepsake { Keepsake }
 import ./record { Record }
 
+part gallery_damage
+
 pub const capacity = 8
 
 // The keepsakes that a finished game offers to the gallery. A rival's isn't among them.
@@ -24,10 +26,6 @@ fn Ending.brought(self, keepsake: Keepsake, record: Record) -> Bool {
   not @hung_before.has(keepsake) and keepsake.dice.starts_with(Keepsake(record, keepsake.seat).dice)
 }
 
-// What couldn't be read of a saved gallery.
-pub type Damage = some_stars | whole_list
-Damage is Json
-
 // The highest score is first. Of two that tie, the older stays ahead.
 pub type Gallery {
   pub readonly keepsakes: List<Keepsake> = [],
@@ -38,48 +36,6 @@ pub type Gallery {
 pub Gallery is Json { keepsakes as "stars", last_ending as "last_game" }
 
 pub fn Gallery.new() -> Gallery { Gallery {} }
-
-// Damage is worth telling of until other keepsakes have filled the places that it left.
-pub fn Gallery.damage_to_tell(self) -> Damage? {
-  if @keepsakes.size < capacity { @damage } else { none }
-}
-
-// A saved gallery with its parts still unread, so that each can be read by itself.
-data GalleryParts is Json { stars: List<RawJson>, last_game: RawJson?, damage: RawJson? }
-data EndingParts is Json { rolls: Rolls, stars_before: List<RawJson>, offered: RawJson? }
-
-// Whether a saved gallery has no list of keepsakes, or any part that can't be read.
-pub fn Gallery.is_damaged(text: Str) -> Bool {
-  json.try_decode<GalleryParts>(text) is none or json.try_decode<Gallery>(text) is none
-}
-
-// All that can be read of a saved gallery.
-pub fn Gallery.salvage(text: Str) -> Gallery {
-  parts = json.try_decode<GalleryParts>(text) else return Gallery { damage: :whole_list }
-  keepsakes = readable(parts.stars)
-  damage = if keepsakes.size < parts.stars.size {
-    Damage.some_stars
-  } else {
-    read_part<Damage>(parts.damage)
-  }
-
-  last = read_part<EndingParts>(parts.last_game) else return Gallery { keepsakes, damage }
-
-  // An undo brings back the keepsakes that were pushed out, and not the twin of a damaged one.
-  hung_before = readable(last.stars_before).filter(
-    keepsake => keepsakes.has(keepsake)
-      or (parts.stars.size == capacity
-        and keepsakes.all(kept => kept.hoop().score() >= keepsake.hoop().score()))
-  )
-  offered = read_part<List<Keepsake>>(last.offered)
-  Gallery { keepsakes, last_ending: Ending { rolls: last.rolls, hung_before, offered }, damage }
-}
-
-fn readable(parts: [RawJson]) -> List<Keepsake> {
-  parts.filter_map(part => json.try_decode<Keepsake>(part.text()))
-}
-
-fn read_part<T: Json + Owned>(part: RawJson?) -> T? { json.try_decode<T>((try part).text()) }
 
 pub fn Gallery.has_ending_of(self, record: Record) -> Bool { @last_ending?.rolls == record.rolls }
 

@@ -1,225 +1,213 @@
 import json { Json }
-import test_tabs { BrowserTab, css }
-import ./game { Seat }
-import ./helpers { drafted }
-import ./hoop { wound }
-import ./pages { open_record, take_dice }
+import test_tabs { BrowserTab, css, open_tab, wait }
+import ./game { Pick }
+import ./helpers { seeded_record }
+import ./gallery { Gallery }
+import ./keepsake { Keepsake }
+import ./pages { open_game, open_record, saved_game, saved_winders, take_dice, whole_game }
 import ./record { Record }
-import ./ring { Die, Ring }
+import ./ring { Ring }
+import ./rival { Rival }
 
 with test_tabs
 
-const scores: List<Int> = [140, 138, 128, 113, 85, 72, 66, 45]
+// This is all that the page from before Undo saved.
+data OldGallery { stars: List<Keepsake> }
+OldGallery is Json
 
-const windings: List<List<Die>> = [
-  [1, 5, 6, 1, 2, 6, 4, 4, 4, 6, 1, 5, 3, 4, 6, 6, 6, 5, 2, 5, 2, 6, 3, 5, 3],
-  [1, 5, 3, 3, 6, 1, 5, 2, 4, 6, 1, 3, 4, 4, 2, 2, 5, 1, 4, 4, 6, 3, 6, 2, 5],
-  [6, 3, 5, 4, 6, 6, 3, 4, 5, 3, 4, 6, 6, 3, 4, 6, 6, 5, 4, 3, 4, 3, 1, 6, 6],
-  [3, 3, 4, 4, 3, 4, 4, 6, 5, 3, 5, 5, 5, 4, 6, 2, 2, 5, 5, 1, 3, 4, 5, 5, 2],
-  [3, 4, 1, 3, 3, 3, 5, 2, 4, 5, 3, 4, 5, 6, 3, 5, 2, 5, 5, 4, 1, 2, 4, 5, 2],
-  [2, 1, 4, 4, 6, 4, 4, 6, 6, 3, 5, 6, 1, 5, 5, 4, 2, 3, 4, 4, 2, 6, 6, 4, 3],
-  [2, 1, 2, 4, 6, 4, 1, 5, 4, 5, 4, 6, 2, 2, 4, 4, 4, 1, 3, 5, 6, 6, 5, 3, 4],
-  [1, 3, 4, 5, 3, 5, 5, 4, 4, 2, 5, 6, 5, 6, 6, 6, 4, 2, 1, 2, 3, 3, 3, 6, 4],
-]
-
-const star_lost = "At least one star couldn't be read, so it's left out."
-const list_lost = "The saved list of stars couldn't be read, so the gallery started again."
-
-data SavedStar { seat: Seat, winder: Text, opponent: Text, ring: Ring, dice: List<Die> }
-SavedStar is Json
-
-fn eight_stars() -> Text {
-  json.encode(windings.map(dice => SavedStar {
-    seat: :first,
-    winder: "You",
-    opponent: "Tassel",
-    ring: :classic,
-    dice,
-  }))
-}
-
-// In this game against a rival, `finish` makes your last pick, and you end with 98 points.
-fn open_with_gallery(shelf: Str) -> BrowserTab {
-  yours: List<Die> = [5, 2, 4, 5, 4, 5, 1, 5, 5, 5, 4, 6, 3, 4, 5, 4, 6, 1, 6, 2, 1, 1, 1, 2]
-  open_record(Record { ..drafted(yours, [1; 24], [5]), rival: :bobbin }, shelf: shelf)
-}
-
-fn finish(tab: BrowserTab) { take_dice(tab, [3]) }
-
-// The scores in Best stars, and what it says of any damage.
-fn gallery(tab: BrowserTab) -> (List<Int>, Text) {
+test "the gallery says when it's empty" {
+  tab = open_tab("/")
   tab.click("Best stars")
-  shown = tab.texts(css("dialog h3")).filter_map(title => title.words().list()[1].to_int())
-  warning = tab.texts(css("dialog .warning")).join("")
-  expect tab.has_text(css("dialog"), "There are none yet") == (shown.is_empty() and warning == "")
-  tab.click("Close")
-  (shown, warning)
+  expect tab.is_visible("There are none yet. Finish a game, and your star will hang here.")
 }
 
-test "one damaged star is left out, and the other seven are kept" {
-  damaged = `{"stars":` + eight_stars().replace("[1,5,6,", "[9,5,6,") + "}"
-  tab = open_with_gallery(damaged)
-  expect gallery(tab) == (scores[1..], star_lost)
-  finish(tab)
-  if each(false, true) { tab.reload() }
-  expect gallery(tab) == ([138, 128, 113, 98, 85, 72, 66, 45], "")
-  expect tab.stored(:local, "shelf.unread") == damaged
+test "a game that's given up before its last pick leaves no star" {
+  tab = open_game(48, rolls: whole_game)
+  take_dice(tab, [3])
+  tab.click("New game")
+  tab.click("Roll the dice")
+  tab.click("Best stars")
+  expect tab.is_visible("There are none yet. Finish a game, and your star will hang here.")
 }
 
-test "the notice of damage comes back when an undo leaves the gallery short again" {
-  tab = open_with_gallery(`{"stars":` + eight_stars().replace("[1,5,6,", "[9,5,6,") + "}")
-  finish(tab)
-  expect gallery(tab) == ([138, 128, 113, 98, 85, 72, 66, 45], "")
-  tab.press("u")
-  for _ in 0..2 {
-    expect gallery(tab) == ([138, 128, 113, 85, 72, 66, 45], star_lost)
-    tab.reload()
+test "both friends' stars outlast their game, and can still be saved" {
+  tab = open_game(49, rolls: whole_game)
+  take_dice(tab, [4])
+  tab.click("Play again")
+  tab.click("Roll the dice")
+  tab.reload()
+  tab.click("Best stars")
+  expect tab.texts(css("dialog h3")) == ["Casopix, 11 points", "Casopea, 1 point"]
+  expect tab.count(css("dialog .bead")) == 5
+  tab.click("Save star Casopea")
+  expect tab.downloads().map(file => file.name) == ["peg-star-casopea-1.svg"]
+}
+
+test "against a rival, only your star is kept, and only once with two tabs open" {
+  tab = open_game(49, rolls: whole_game, rival: :bobbin)
+  _ = open_tab("/")
+  wait(5s)
+  tab.click("Best stars")
+  expect tab.texts(css("dialog small")) == ["Wound by you against Bobbin"]
+}
+
+test "on every ring, a kept star and its picture have the score that the game ended with" {
+  ring = each(Ring.all)
+  var record = seeded_record(ring, 1)
+  last_pick = record.picks.pop() else panic("the game has no picks")
+  tab = open_record(record)
+  if last_pick.nudge is some(way) { tab.click(way.label) }
+  take_dice(tab, [last_pick.slot])
+  scores = tab.texts(css(".banked dd")).filter_map(text => text.to_int()).sorted().reversed()
+  expect scores[0] > scores[1] > 1
+
+  tab.reload()
+  tab.click("Best stars")
+  for i, score in scores {
+    expect tab.texts(css("dialog h3"))[i].ends_with(", {score} points")
+    tab.click(css("dialog li:nth-child({i + 1}) .save"))
+    expect tab.downloads()[i].text().contains(">{score} points ·")
   }
+
+  expect tab.count(css("dialog .peg")) == 2 * ring.pegs
 }
 
-test "damage to what's kept for Undo hides no star" {
-  damaged = `{"stars":` + eight_stars() + `,"last_game":{"rolls":[[9]],"stars_before":[]}}`
-  tab = open_with_gallery(damaged)
-  expect gallery(tab) == (scores, "")
-  finish(tab)
-  expect gallery(tab) == ([140, 138, 128, 113, 98, 85, 72, 66], "")
-  expect tab.stored(:local, "shelf.unread") == damaged
-}
-
-test "opening on the last game to end neither repairs a damaged star nor hides the warning" {
-  tab = open_with_gallery(`{"stars":` + eight_stars() + "}")
-  finish(tab)
-  var tree = json.parse(tab.stored(:local, "shelf") else "").tree()
-
-  // The page from before this one didn't save which stars a game offered.
-  if each(false, true) { _ = tree.remove_at(["last_game", "offered"]) }
-  (place, shown, undone) = each(
-    ("0", [138, 128, 113, 98, 85, 72, 66], scores[1..]),
-    ("4", [140, 138, 128, 113, 85, 72, 66], scores),
+test "a damaged gallery doesn't stop a game from ending, or its stars from being kept" {
+  tab = open_game(49, rolls: whole_game)
+  tab.store(
+    :local,
+    "shelf",
+    each(
+      "[",
+      `{"stars":[{"seat":"first","winder":"Sun","opponent":"Moon","ring":"classic","dice":[7]}]}`,
+    ),
   )
-  _ = tree.put_at(["stars", place, "dice", "0"], json.from_int(9))
-  tab.store(:local, "shelf", tree.json())
-  for _ in 0..2 {
-    expect gallery(tab) == (shown, star_lost)
-    tab.reload()
-  }
-
-  tab.click("Undo")
-  expect gallery(tab).0 == undone
+  take_dice(tab, [4])
+  tab.click("Best stars")
+  expect tab.texts(css("dialog h3")) == ["Casopix, 11 points", "Casopea, 1 point"]
 }
 
-test "an undo keeps a star whose twin in what's kept for Undo is damaged" {
-  tab = open_with_gallery(`{"stars":` + eight_stars() + "}")
-  finish(tab)
-  var tree = json.parse(tab.stored(:local, "shelf") else "").tree()
-  if each(false, true) { _ = tree.remove_at(["last_game", "offered"]) }
-  _ = tree.put_at(["last_game", "stars_before", "0", "dice", "0"], json.from_int(9))
-  tab.store(:local, "shelf", tree.json())
+test "stars that couldn't be saved as the game ended are saved before the next one begins" {
+  tab = open_game(49, rolls: whole_game)
+  tab.set_storage_full(true)
+  take_dice(tab, [4])
+  tab.set_storage_full(false)
+  tab.click("Play again")
+  tab.click("Roll the dice")
   tab.reload()
-  tab.click("Undo")
-  expect gallery(tab) == (scores, "")
+  tab.click("Best stars")
+  expect tab.texts(css("dialog h3")) == ["Casopix, 11 points", "Casopea, 1 point"]
 }
 
-test "with no list of stars to read, the gallery starts empty and says why" {
-  damaged = each("", "[", "[]", "null", `{}`, `{"stars":null}`, `{"stars":7}`, `{"starz":[]}`)
-  tab = open_with_gallery(damaged)
-  expect gallery(tab) == ([], list_lost)
-  finish(tab)
-  tab.reload()
-  expect gallery(tab) == ([98], list_lost)
-  expect tab.stored(:local, "shelf.unread") == damaged
-}
+test "whenever there's room, a finished game's stars are saved" {
+  rival = each(none, some(Rival.bobbin))
+  people: List<Text> = if rival is none { ["Sun", "Moon"] } else { ["You"] }
 
-test "text that lacks only its last character has no list of stars" {
-  damaged = `{"stars":` + eight_stars()
-  tab = open_with_gallery(damaged)
-  expect gallery(tab) == ([], list_lost)
-  finish(tab)
-  expect gallery(tab) == ([98], list_lost)
-  expect tab.stored(:local, "shelf.unread") == damaged
-}
-
-// Follows `route` down from here as far as it goes, and puts this value there.
-fn put_junk(edit tree: json.Tree, take path: List<Text>, route: [u8], value: Str) {
-  for turn in route {
-    steps = tree.edit_at(path.map(step => step[..]), part => steps_into(part)) else break
-    if steps.is_empty() { break }
-    path.push(steps[Int(turn) % steps.size])
-  }
-
-  _ = tree.put_at(path.map(step => step[..]), json.parse(value).tree())
-}
-
-fn steps_into(tree: json.Tree) -> List<Text> {
-  var steps = List<Text>()
-  for _ in tree.root().as_list() else json.no_items { steps.push("{steps.size}") }
-  for member in tree.root().as_object() else json.no_members { steps.push(member.name) }
-  steps
-}
-
-fn readable_stars(shelf: Str) -> List<SavedStar> {
-  var found = List<SavedStar>()
-  doc = json.parse(shelf)
-  for item in doc.at("stars").items() {
-    if json.try_decode<SavedStar>(item.json()) is some(star) { found.push(star) }
-  }
-
-  found
-}
-
-fn SavedStar.score(self) -> Int { wound(@dice, ring: @ring).score() }
-
-type Depth = Int where 0 <= it <= 4
-data Harm { is_to_undo: Bool, route: [u8; 4], depth: Depth, value: Junk }
-
-// Some of these can be read in some places, as a 3 can among dice.
-table Junk | json: Str {
-  nine     | "9"
-  three    | "3"
-  null     | "null"
-  list     | "[]"
-  word     | `"tight"`
-}
-
-test "whatever is damaged, a readable star leaves only for better ones, or if its ending is undone" (
-  harms: [Harm; 2],
-  is_reloaded: Bool,
-  is_undone: Bool,
-) {
-  set_time_limit(120s)
-  tab = open_with_gallery(`{"stars":` + eight_stars() + "}")
-  finish(tab)
-  var tree = json.parse(tab.stored(:local, "shelf") else "").tree()
-  games_star = readable_stars(tree.json())[4]
-  for harm in harms {
-    (part, depth) = if harm.is_to_undo {
-      ("last_game", harm.depth)
-    } else {
-      ("stars", harm.depth + 1)
+  // With 50 picks and no gallery, the browser stopped after saving the game.
+  tab = open_game(each(50, 48), rolls: whole_game, rival: rival)
+  for visit in 1..=each(1, 2) {
+    is_full = each(false, true)
+    tab.set_storage_full(is_full)
+    if visit > 1 { tab.reload() }
+    if not tab.is_visible("Play again") {
+      take_dice(tab, if rival is none { [3, 4] } else { [3] })
     }
 
-    put_junk(edit tree, [part], harm.route[..min(depth, 4)], harm.value.json)
+    expect is_full or saved_winders(tab) == people
   }
 
-  // Without a reload, the page doesn't hear of the damage until it next saves.
-  readable = readable_stars(tree.json())
-  tab.store(:local, "shelf", tree.json(), is_heard: false)
-  if is_reloaded { tab.reload() }
-  if is_undone {
-    tab.click("Undo")
-  } else {
-    tab.click("Play again")
-    tab.click("Roll the dice")
-  }
+  tab.set_storage_full(false)
+  tab.click("Play again")
+  tab.click("Roll the dice")
+  expect saved_winders(tab) == people
+}
 
-  kept = readable_stars(tab.stored(:local, "shelf") else "")
-  expect not (is_undone and kept.has(games_star))
-  for star in readable {
-    expect kept.has(star)
-      or (is_undone and star == games_star)
-      or kept.count(other => other.score() >= star.score()) == 8
-  }
+test "an undone ending leaves no trace in the scores, the chart, the gallery or a picture" {
+  // Moon closes a triangle with the last pick, and then takes the other die instead.
+  tab = open_game(49, rolls: whole_game)
+  other = open_tab("/")
+  take_dice(tab, [4])
+  expect saved_winders(tab) == ["Sun", "Moon"]
+  tab.press("u")
+  expect other.is_visible("Moon, take a die") and saved_winders(tab) == []
+  if each(false, true) { tab.reload() }
+  tab.press("1")
+  expect tab.texts(css(".banked dd")) == ["11", "0"]
+  expect tab.attribute(css(".seat-second .kept"), "d") == "M0,100 H250"
+  tab.click(css(".seat-second .save"))
+  expect tab.downloads()[0].text().contains(">0 points")
+  other.click("Best stars")
+  expect other.texts(css("dialog h3")) == ["Casopix, 11 points", "Casopea, 0 points"]
+}
 
-  warning = if kept.size < 8 and readable.size < 8 { star_lost } else { "" }
-  expect gallery(tab) == (kept.map(star => star.score()), warning)
+test "a star that an undone ending pushed out of a full gallery comes back" {
+  tab = open_game(48, rolls: whole_game, rival: :bobbin)
+  stars = List.filled_by(8, i => Keepsake {
+    seat: :first,
+    winder: "{i}",
+    opponent: "Moon",
+    ring: :classic,
+    dice: [3, 3, 4],
+  })
+
+  tab.store(:local, "shelf", json.encode(OldGallery { stars }))
+  take_dice(tab, [3])
+  expect saved_winders(tab) == ["You", "0", "1", "2", "3", "4", "5", "6"]
+  tab.reload()
+  tab.click("Undo")
+  expect tab.texts(css(".picks")) == ["1 pick left", "1 pick left"]
+  expect saved_winders(tab) == ["0", "1", "2", "3", "4", "5", "6", "7"]
+}
+
+test "an undo takes down stars that the page from before Undo hung up" {
+  tab = open_game(50, rolls: whole_game)
+  stars = json.decode<Gallery>(tab.stored(:local, "shelf") else "").keepsakes
+  tab.store(:local, "shelf", json.encode(OldGallery { stars }))
+  if each(false, true) { tab.reload() }
+  expect saved_winders(tab) == ["Sun", "Moon"]
+  tab.click("Undo")
+  expect saved_winders(tab) == []
+}
+
+test "an undone ending's stars come down even if the browser stopped just after the undo" {
+  tab = open_game(50, rolls: whole_game)
+  game = saved_game(tab)
+  tab.store(
+    :local,
+    "game",
+    json.encode(Record { ..game, picks: game.picks[..49] }),
+    is_heard: false,
+  )
+  expect saved_winders(tab) == ["Sun", "Moon"]
+  tab.reload()
+  expect saved_winders(tab) == []
+}
+
+test "an undone ending's stars come down once there's room to save that" {
+  tab = open_game(50, rolls: whole_game)
+  tab.set_storage_full(true)
+  tab.click("Undo")
+  tab.set_storage_full(false)
+  tab.click("New game")
+  tab.click("Roll the dice")
+  expect saved_winders(tab) == []
+}
+
+test "a new game keeps the last one's stars just if it's over, though another tab just changed that" {
+  is_over = each(false, true)
+  tab = open_game(if is_over { 49 } else { 50 }, rolls: whole_game)
+  game = saved_game(tab)
+  picks = if is_over { game.picks + [Pick(4)] } else { game.picks[..49] }
+  tab.store(:local, "game", json.encode(Record { ..game, picks }), is_heard: false)
+  tab.click("New game")
+  tab.click("Roll the dice")
+  expect saved_winders(tab).size == if is_over { 2 } else { 0 }
+}
+
+test "an undo that's dropped for another tab's new game leaves the stars up" {
+  tab = open_game(50, rolls: whole_game)
+  next_game = Record { ..seeded_record(:classic, 1), picks: [] }
+  tab.store(:local, "game", json.encode(next_game), is_heard: false)
+  tab.click("Undo")
+  expect saved_game(tab) == next_game and saved_winders(tab) == ["Sun", "Moon"]
 }

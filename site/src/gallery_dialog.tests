@@ -1,213 +1,0 @@
-import json { Json }
-import test_tabs { BrowserTab, css, open_tab, wait }
-import ./game { Pick }
-import ./helpers { seeded_record }
-import ./gallery { Gallery }
-import ./keepsake { Keepsake }
-import ./pages { open_game, open_record, saved_game, saved_winders, take_dice, whole_game }
-import ./record { Record }
-import ./ring { Ring }
-import ./rival { Rival }
-
-with test_tabs
-
-// This is all that the page from before Undo saved.
-data OldGallery { stars: List<Keepsake> }
-OldGallery is Json
-
-test "the gallery says when it's empty" {
-  tab = open_tab("/")
-  tab.click("Best stars")
-  expect tab.is_visible("There are none yet. Finish a game, and your star will hang here.")
-}
-
-test "a game that's given up before its last pick leaves no star" {
-  tab = open_game(48, rolls: whole_game)
-  take_dice(tab, [3])
-  tab.click("New game")
-  tab.click("Roll the dice")
-  tab.click("Best stars")
-  expect tab.is_visible("There are none yet. Finish a game, and your star will hang here.")
-}
-
-test "both friends' stars outlast their game, and can still be saved" {
-  tab = open_game(49, rolls: whole_game)
-  take_dice(tab, [4])
-  tab.click("Play again")
-  tab.click("Roll the dice")
-  tab.reload()
-  tab.click("Best stars")
-  expect tab.texts(css("dialog h3")) == ["Casopix, 11 points", "Casopea, 1 point"]
-  expect tab.count(css("dialog .bead")) == 5
-  tab.click("Save star Casopea")
-  expect tab.downloads().map(file => file.name) == ["peg-star-casopea-1.svg"]
-}
-
-test "against a rival, only your star is kept, and only once with two tabs open" {
-  tab = open_game(49, rolls: whole_game, rival: :bobbin)
-  _ = open_tab("/")
-  wait(5s)
-  tab.click("Best stars")
-  expect tab.texts(css("dialog small")) == ["Wound by you against Bobbin"]
-}
-
-test "on every ring, a kept star and its picture have the score that the game ended with" {
-  ring = each(Ring.all)
-  var record = seeded_record(ring, 1)
-  last_pick = record.picks.pop() else panic("the game has no picks")
-  tab = open_record(record)
-  if last_pick.nudge is some(way) { tab.click(way.label) }
-  take_dice(tab, [last_pick.slot])
-  scores = tab.texts(css(".banked dd")).filter_map(text => text.to_int()).sorted().reversed()
-  expect scores[0] > scores[1] > 1
-
-  tab.reload()
-  tab.click("Best stars")
-  for i, score in scores {
-    expect tab.texts(css("dialog h3"))[i].ends_with(", {score} points")
-    tab.click(css("dialog li:nth-child({i + 1}) .save"))
-    expect tab.downloads()[i].text().contains(">{score} points ·")
-  }
-
-  expect tab.count(css("dialog .peg")) == 2 * ring.pegs
-}
-
-test "a damaged gallery doesn't stop a game from ending, or its stars from being kept" {
-  tab = open_game(49, rolls: whole_game)
-  tab.store(
-    :local,
-    "shelf",
-    each(
-      "[",
-      `{"stars":[{"seat":"first","winder":"Sun","opponent":"Moon","ring":"classic","dice":[7]}]}`,
-    ),
-  )
-  take_dice(tab, [4])
-  tab.click("Best stars")
-  expect tab.texts(css("dialog h3")) == ["Casopix, 11 points", "Casopea, 1 point"]
-}
-
-test "stars that couldn't be saved as the game ended are saved before the next one begins" {
-  tab = open_game(49, rolls: whole_game)
-  tab.set_storage_full(true)
-  take_dice(tab, [4])
-  tab.set_storage_full(false)
-  tab.click("Play again")
-  tab.click("Roll the dice")
-  tab.reload()
-  tab.click("Best stars")
-  expect tab.texts(css("dialog h3")) == ["Casopix, 11 points", "Casopea, 1 point"]
-}
-
-test "whenever there's room, a finished game's stars are saved" {
-  rival = each(none, some(Rival.bobbin))
-  people: List<Text> = if rival is none { ["Sun", "Moon"] } else { ["You"] }
-
-  // With 50 picks and no gallery, the browser stopped after saving the game.
-  tab = open_game(each(50, 48), rolls: whole_game, rival: rival)
-  for visit in 1..=each(1, 2) {
-    is_full = each(false, true)
-    tab.set_storage_full(is_full)
-    if visit > 1 { tab.reload() }
-    if not tab.is_visible("Play again") {
-      take_dice(tab, if rival is none { [3, 4] } else { [3] })
-    }
-
-    expect is_full or saved_winders(tab) == people
-  }
-
-  tab.set_storage_full(false)
-  tab.click("Play again")
-  tab.click("Roll the dice")
-  expect saved_winders(tab) == people
-}
-
-test "an undone ending leaves no trace in the scores, the chart, the gallery or a picture" {
-  // Moon closes a triangle with the last pick, and then takes the other die instead.
-  tab = open_game(49, rolls: whole_game)
-  other = open_tab("/")
-  take_dice(tab, [4])
-  expect saved_winders(tab) == ["Sun", "Moon"]
-  tab.press("u")
-  expect other.is_visible("Moon, take a die") and saved_winders(tab) == []
-  if each(false, true) { tab.reload() }
-  tab.press("1")
-  expect tab.texts(css(".banked dd")) == ["11", "0"]
-  expect tab.attribute(css(".seat-second .kept"), "d") == "M0,100 H250"
-  tab.click(css(".seat-second .save"))
-  expect tab.downloads()[0].text().contains(">0 points")
-  other.click("Best stars")
-  expect other.texts(css("dialog h3")) == ["Casopix, 11 points", "Casopea, 0 points"]
-}
-
-test "a star that an undone ending pushed out of a full gallery comes back" {
-  tab = open_game(48, rolls: whole_game, rival: :bobbin)
-  stars = List.filled_by(8, i => Keepsake {
-    seat: :first,
-    winder: "{i}",
-    opponent: "Moon",
-    ring: :classic,
-    dice: [3, 3, 4],
-  })
-
-  tab.store(:local, "shelf", json.encode(OldGallery { stars }))
-  take_dice(tab, [3])
-  expect saved_winders(tab) == ["You", "0", "1", "2", "3", "4", "5", "6"]
-  tab.reload()
-  tab.click("Undo")
-  expect tab.texts(css(".picks")) == ["1 pick left", "1 pick left"]
-  expect saved_winders(tab) == ["0", "1", "2", "3", "4", "5", "6", "7"]
-}
-
-test "an undo takes down stars that the page from before Undo hung up" {
-  tab = open_game(50, rolls: whole_game)
-  stars = json.decode<Gallery>(tab.stored(:local, "shelf") else "").keepsakes
-  tab.store(:local, "shelf", json.encode(OldGallery { stars }))
-  if each(false, true) { tab.reload() }
-  expect saved_winders(tab) == ["Sun", "Moon"]
-  tab.click("Undo")
-  expect saved_winders(tab) == []
-}
-
-test "an undone ending's stars come down even if the browser stopped just after the undo" {
-  tab = open_game(50, rolls: whole_game)
-  game = saved_game(tab)
-  tab.store(
-    :local,
-    "game",
-    json.encode(Record { ..game, picks: game.picks[..49] }),
-    is_heard: false,
-  )
-  expect saved_winders(tab) == ["Sun", "Moon"]
-  tab.reload()
-  expect saved_winders(tab) == []
-}
-
-test "an undone ending's stars come down once there's room to save that" {
-  tab = open_game(50, rolls: whole_game)
-  tab.set_storage_full(true)
-  tab.click("Undo")
-  tab.set_storage_full(false)
-  tab.click("New game")
-  tab.click("Roll the dice")
-  expect saved_winders(tab) == []
-}
-
-test "a new game keeps the last one's stars just if it's over, though another tab just changed that" {
-  is_over = each(false, true)
-  tab = open_game(if is_over { 49 } else { 50 }, rolls: whole_game)
-  game = saved_game(tab)
-  picks = if is_over { game.picks + [Pick(4)] } else { game.picks[..49] }
-  tab.store(:local, "game", json.encode(Record { ..game, picks }), is_heard: false)
-  tab.click("New game")
-  tab.click("Roll the dice")
-  expect saved_winders(tab).size == if is_over { 2 } else { 0 }
-}
-
-test "an undo that's dropped for another tab's new game leaves the stars up" {
-  tab = open_game(50, rolls: whole_game)
-  next_game = Record { ..seeded_record(:classic, 1), picks: [] }
-  tab.store(:local, "game", json.encode(next_game), is_heard: false)
-  tab.click("Undo")
-  expect saved_game(tab) == next_game and saved_winders(tab) == ["Sun", "Moon"]
-}
