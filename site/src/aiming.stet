@@ -24,10 +24,10 @@ pub view Landings(seat: Seat) {
   live is_choosing = session.current.turn() == seat and not session.is_rivals_turn
 
   for option in hints.options(session.current, seat, session.chosen_nudge) {
-    point = peg_point(session.setup.ring, option.step.strand.to, radius: rim_radius)
+    point = peg_point(session.record.ring, option.step.strand.to, radius: rim_radius)
     <g class={tone(option.step.outcome)} class.waiting={not @is_choosing}>
       if @is_choosing {
-        <path class="route" d={path_along(session.setup.ring, [option.step.strand])}/>
+        <path class="route" d={path_along(session.record.ring, [option.step.strand])}/>
       }
       <g
         class="landing"

@@ -12,9 +12,10 @@ import ./session
 import ./sound
 import ./tray { Tray }
 import ./undo_button { UndoButton }
+import ./dealer
 
 // Dice are thrown only to deal a whole game, so a rival's choice is never left to chance.
-claim never uses Random except [session.deal]
+claim never uses Random except [dealer.deal]
 
 with sound.Speaker = sound.BrowserSpeaker {}
 

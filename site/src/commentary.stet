@@ -36,7 +36,7 @@ view LatestMoves() {
   <div class="moves" role="log" aria-label="The latest moves">
     for i in max(@moves.size - 2, 0)..@moves.size {
       move = @moves.get(i) else continue
-      <p class="seat-{move.seat.name}">{words.report(session.setup.name(move.seat), move)}</p>
+      <p class="seat-{move.seat.name}">{words.report(session.record.name(move.seat), move)}</p>
     }
   </div>
 }

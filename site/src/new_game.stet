@@ -17,8 +17,8 @@ table describe_ring(ring: Ring) -> Str {
 }
 
 pub view NewGame(on.close) {
-  var chosen_rival = session.setup.rival
-  var chosen_ring = session.setup.ring
+  var chosen_rival = session.record.rival
+  var chosen_ring = session.record.ring
 
   fn start() {
     session.start(@chosen_ring, @chosen_rival)

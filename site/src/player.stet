@@ -1,5 +1,6 @@
 // One player's side of the table: their points, their hoop and their next bonus.
 import ./aiming { Aim, Landings }
+import ./animations
 import ./flourish { Flourish }
 import ./game { Seat }
 import ./hints
@@ -13,7 +14,7 @@ import ./words
 
 pub view Player(seat: Seat) {
   live hoop = session.current.hoop(seat)
-  live name = session.setup.name(seat)
+  live name = session.record.name(seat)
   live has_turn = session.current.turn() == seat
   live is_over = session.current.is_over()
   live description = "A hoop with {@hoop.stars.size.with_noun("star", "stars")}"
@@ -45,15 +46,15 @@ pub view Player(seat: Seat) {
         if @has_turn and session.aimed_step is some(step) {
           <Aim hoop={@hoop} seat={seat} step={step}/>
         }
-        for _, move in session.fresh_moves {
-          if move.seat == seat { <Flourish hoop={@hoop} move={move}/> }
+        for _, shown in animations.playing {
+          if shown.move.seat == seat { <Flourish hoop={@hoop} move={shown.move}/> }
         }
       </HoopPicture>
     </div>
     if @is_over {
       <footer>
         <p class="breakdown">{words.breakdown(@hoop)}</p>
-        <SaveButton keepsake={Keepsake(session.setup, seat)}/>
+        <SaveButton keepsake={Keepsake(session.record, seat)}/>
       </footer>
     } else {
       <BonusLadder strands_if_closed={@hoop.thread.strands.size + 1}/>

@@ -6,9 +6,9 @@ import ./words
 pub view Results(on.play_again) {
   <section class="results" aria-label="The result">
     <h2 class="seat-{session.current.leader()?.name else "neither"}" tabindex="-1" autofocus>
-      {words.verdict(session.setup, session.current)}
+      {words.verdict(session.record, session.current)}
     </h2>
-    <Race record={session.setup}/>
+    <Race record={session.record}/>
     <button class="primary" on.click={on.play_again()}>"Play again"</button>
   </section>
 }

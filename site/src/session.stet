@@ -1,21 +1,23 @@
 // The game that's being played. It's kept in the browser, so it outlasts a reload.
 import storage
-import ./saved_gallery
-import ./game { Move, Pick, Roll, Slot, dice_per_roll, rolls_per_game }
+import ./animations
+import ./dealer
+import ./game { Pick, Slot }
 import ./nudge { Nudge }
 import ./record { Record }
 import ./ring { Ring }
 import ./rival { Rival }
+import ./saved_gallery
 import ./sound
 
 // This is the game whenever none is saved. Its dice are always new, since the gallery knows a game
 // by its dice, and a player would know the rolls of an old one.
-var spare_deal = deal(:classic, :bobbin)
+var spare_deal = dealer.deal(:classic, :bobbin)
 live saved = storage.slot("game", @spare_deal, on.outside_change: cancel_nudge())
 
-pub live setup = @saved.value
-pub live current = @setup.replay()
-pub live is_rivals_turn = @setup.rival is not none and @current.turn() == :second
+pub live record = @saved.value
+pub live current = @record.replay()
+pub live is_rivals_turn = @record.rival is not none and @current.turn() == :second
 
 // A person aims in the tray with the pointer or the focus, and on their rim with the pointer. A
 // rival shows its choice just before it takes it.
@@ -38,23 +40,7 @@ pub live chosen_nudge = if @is_rivals_turn { @rivals_aim?.nudge } else { @person
 pub live can_nudge =
   not @is_rivals_turn and @current.turn() is some(seat) and @current.nudges(seat) > 0
 
-pub live can_undo = @setup.can_undo()
-
-// The moves that are still being animated, by their place in the game. Any tab can replace the
-// game or undo a pick, and the moves then go with it.
-var shown_moves = Map<Int, Move>()
-var times_shown = Map<Int, Int>()
-pub live fresh_moves = @shown_moves.filter((place, move) => @current.moves.get(place) == move)
-
-fn deal(ring: Ring, rival: Rival?) -> Record {
-  Record { ring, rival, rolls: List.filled_by(rolls_per_game, _ => roll_dice()) }
-}
-
-fn roll_dice() -> Roll {
-  var roll: Roll = [1; dice_per_roll]
-  for edit die in roll { die = 1 + Random.below(6) }
-  roll
-}
+pub live can_undo = @record.can_undo()
 
 // Until the spare deal is saved, a reload or another tab would deal its own. An empty change saves
 // it, and leaves alone both another tab's game and one that this version can't read.
@@ -64,14 +50,17 @@ task save_or_replace_spare_deal {
   if @saved.found is none {
     @saved.change(_ => {})
   } else {
-    @spare_deal = deal(:classic, :bobbin)
+    @spare_deal = dealer.deal(:classic, :bobbin)
   }
 }
 
+// Takes in any change by another tab that this one hasn't heard of yet.
+pub fn read_again() { @saved.read_again() }
+
 pub fn start(ring: Ring, rival: Rival?) {
   // If saving the last game's stars has failed so far, this is the last chance.
-  keep_stars()
-  @saved.set(deal(ring, rival))
+  saved_gallery.catch_up()
+  @saved.set(dealer.deal(ring, rival))
   @tray_aim = none
   cancel_nudge()
   let_dice_settle()
@@ -96,7 +85,7 @@ pub fn leave_rim() { @rim_aim = none }
 // A die that's removed never hears the pointer or the focus leave. A rim's dice are laid out afresh
 // at each change of the game or the nudge, and the tray goes when the game ends.
 task drop_aim_at_removed_die {
-  restart on @setup, @persons_nudge
+  restart on @record, @persons_nudge
 
   leave_rim()
   if @current.is_over() { @tray_aim = none }
@@ -122,7 +111,7 @@ fn play(chosen: Pick) {
   // No pick throws the dice that are still to come again.
   claim never uses Random
 
-  (seen, roll_index, moves_before) = (@setup, @current.roll_index(), @current.moves.size)
+  (seen, roll_index, moves_before) = (@record, @current.roll_index(), @current.moves.size)
   @saved.change(it => it.add_pick(chosen, seen))
   cancel_nudge()
   if @tray_aim == chosen.slot { @tray_aim = none }
@@ -130,7 +119,7 @@ fn play(chosen: Pick) {
 
   // If another tab has just undone a pick, the last move is an old one.
   if @current.moves.size > moves_before and @current.moves.last() is some(move) {
-    show_move(@current.moves.size - 1, move)
+    animations.show(@current.moves.size - 1, move)
   }
 }
 
@@ -139,38 +128,12 @@ pub fn undo() {
   claim never uses Random
 
   if not @can_undo { return }
-  seen = @setup
+  seen = @record
 
   // The gallery may have lost its note of which game the stars are from.
-  keep_stars()
+  saved_gallery.catch_up()
   @saved.change(it => it.undo(seen))
   cancel_nudge()
-}
-
-// This also runs when the page opens, in case the browser stopped just after saving the game.
-task keep_gallery_in_step {
-  restart on @setup
-
-  saved_gallery.follow(@setup)
-}
-
-fn keep_stars() {
-  // Another tab may have just undone the last pick.
-  @saved.read_again()
-  saved_gallery.follow(@setup)
-}
-
-action show_move(place: Int, move: Move) {
-  overlap if running
-
-  sound.play(move.step)
-  @shown_moves[place] = move
-  showing = (@times_shown.get(place) else 0) + 1
-  @times_shown[place] = showing
-  await sleep(2s)
-
-  // After an undo, a newer move may be playing in this place.
-  if @times_shown.get(place) == showing { @shown_moves.retain((other, _) => other != place) }
 }
 
 // Without this pause, a double click that brings new dice would take one of them too.
@@ -182,12 +145,12 @@ action let_dice_settle() {
 
 task take_rivals_turn {
   run while @is_rivals_turn
-  restart on @setup
+  restart on @record
 
   claim never uses Random
 
   @rivals_aim = none
-  rival = @setup.rival else return
+  rival = @record.rival else return
   await sleep(900ms)
   chosen = rival.choose(@current) else return
   @rivals_aim = chosen

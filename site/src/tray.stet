@@ -12,7 +12,7 @@ pub view Tray() {
   <section class="tray" aria-label="The shared roll">
     <header>
       if session.current.turn() is some(seat) {
-        <h2 class="seat-{seat.name}">{words.prompt(session.setup, seat)}</h2>
+        <h2 class="seat-{seat.name}">{words.prompt(session.record, seat)}</h2>
       }
       <p class="roll-count">"Roll {session.current.roll_index() + 1} of {rolls_per_game}"</p>
     </header>
@@ -26,14 +26,14 @@ pub view Tray() {
 
 // It's never `disabled`, since that would take the keyboard's focus away after every pick.
 view DieButton(slot: Slot) {
-  live taker = session.current.move_that_took(slot).map(move => session.setup.name(move.seat))
+  live taker = session.current.move_that_took(slot).map(move => session.record.name(move.seat))
   live step = session.current.preview(Pick(slot, nudge: session.chosen_nudge))
   live die = @step?.die else session.current.roll()[slot]
   var has_focus = false
 
   task preview_each_new_roll {
     run while @has_focus
-    restart on session.current.roll_index(), session.setup.rolls
+    restart on session.current.roll_index(), session.record.rolls
 
     session.aim_unless_aiming(slot)
   }
