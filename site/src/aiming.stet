@@ -6,7 +6,9 @@ import ./geometry { crossing_point, path_along, peg_point }
 import ./hints
 import ./hoop { Hoop, Step }
 import ./hoop_picture { half_width, star_shape }
+import ./preview
 import ./session
+import ./turns
 
 const rim_radius = 121.0
 const rim_scale = 0.85
@@ -23,7 +25,7 @@ fn touch_shift(from_center: F64) -> F64 {
 pub view Landings(seat: Seat) {
   live is_choosing = session.current.turn() == seat and not session.is_rivals_turn
 
-  for option in hints.options(session.current, seat, session.chosen_nudge) {
+  for option in hints.options(session.current, seat, preview.nudge) {
     point = peg_point(session.record.ring, option.step.strand.to, radius: rim_radius)
     <g class={tone(option.step.outcome)} class.waiting={not @is_choosing}>
       if @is_choosing {
@@ -32,13 +34,11 @@ pub view Landings(seat: Seat) {
       <g
         class="landing"
         role="presentation"
-        class.passed-over={
-          @is_choosing and session.aimed_step is some(aimed) and aimed != option.step
-        }
+        class.passed-over={@is_choosing and preview.step is some(aimed) and aimed != option.step}
         transform="translate({point.x} {point.y}) scale({rim_scale})"
-        on.pointermove={if @is_choosing { session.aim_on_rim(option.slot) }}
-        on.pointerleave={session.leave_rim()}
-        on.click={if @is_choosing { session.pick(option.slot) }}
+        on.pointermove={if @is_choosing { preview.aim_on_rim(option.slot) }}
+        on.pointerleave={preview.drop_rim_aim()}
+        on.click={if @is_choosing { turns.pick_for_person(option.slot) }}
       >
         <circle
           cx={touch_shift(point.x)}

@@ -1,18 +1,21 @@
 import icons { Icon }
 import widgets/shortcuts
+import ./dealer
 import ./gallery_dialog { GalleryDialog }
 import ./hints
 import ./hoop_picture { Materials }
 import ./how_to_play { HowToPlay }
 import ./new_game { NewGame }
 import ./nudge { Nudge }
+import ./nudging
 import ./player { Player }
+import ./preview
 import ./results { Results }
 import ./session
 import ./sound
 import ./tray { Tray }
+import ./turns
 import ./undo_button { UndoButton }
-import ./dealer
 
 // Dice are thrown only to deal a whole game, so a rival's choice is never left to chance.
 claim never uses Random except [dealer.deal]
@@ -52,12 +55,12 @@ fn press(event: KeyEvent) {
   if event.repeat { return }
   shortcut = @listener.press(event, commands()) else return
   match shortcut {
-    :take_die(number) => session.pick(
-      hints.free_slot_showing(session.current, number, session.chosen_nudge) else return
+    :take_die(number) => turns.pick_for_person(
+      hints.free_slot_showing(session.current, number, preview.nudge) else return
     )
-    :nudge(way) => session.toggle_nudge(way)
-    :cancel_nudge => session.cancel_nudge()
-    :undo => session.undo()
+    :nudge(way) => nudging.toggle(way)
+    :cancel_nudge => nudging.cancel()
+    :undo => turns.undo()
     :open(wanted) => @popup = wanted
   }
 }

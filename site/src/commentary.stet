@@ -1,6 +1,7 @@
 // The words under the dice: what a die would do, and what has just happened.
 import ./game { picks_per_roll }
 import ./hints
+import ./preview
 import ./session
 import ./words
 
@@ -14,9 +15,7 @@ pub view Commentary() {
 }
 
 view Forecast() {
-  if session.aimed_slot is some(slot)
-      and session.aimed_step is some(step)
-      and not session.is_rivals_turn {
+  if preview.slot is some(slot) and preview.step is some(step) and not session.is_rivals_turn {
     <p class="forecast">
       {words.forecast(step)}
       if hints.points_blocked(session.current, slot) is some(blocked) {

@@ -3,6 +3,7 @@ import widgets/dialog
 import ./ring { Ring }
 import ./rival { Rival }
 import ./session
+import ./turns
 
 table describe_rival(rival: Rival) -> Str {
   :bobbin  => "Gentle. Mostly minds its own thread."
@@ -21,7 +22,7 @@ pub view NewGame(on.close) {
   var chosen_ring = session.record.ring
 
   fn start() {
-    session.start(@chosen_ring, @chosen_rival)
+    turns.start_game(@chosen_ring, @chosen_rival)
     on.close()
   }
 

@@ -1,6 +1,8 @@
 // The two buttons that choose a nudge. They show a rival's choice too.
 import ./hints
 import ./nudge { Nudge }
+import ./nudging
+import ./preview
 import ./session
 
 // Like the dice, these are never `disabled`, so that they keep the keyboard's focus.
@@ -10,9 +12,9 @@ pub view NudgeButtons() {
     for way in Nudge.all {
       <button
         class.closes={hints.nudge_closes(session.current, way)}
-        aria-pressed={session.chosen_nudge == way}
-        aria-disabled={not session.can_nudge}
-        on.click={session.toggle_nudge(way)}
+        aria-pressed={preview.nudge == way}
+        aria-disabled={not nudging.can_choose}
+        on.click={nudging.toggle(way)}
       >
         {way.label}
       </button>

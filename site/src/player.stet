@@ -7,6 +7,7 @@ import ./hints
 import ./hoop_picture { DreamStar, HoopPicture }
 import ./keepsake { Keepsake }
 import ./nudge { most_nudges }
+import ./preview
 import ./save_button { SaveButton }
 import ./session
 import ./thread { star_bonus }
@@ -43,7 +44,7 @@ pub view Player(seat: Seat) {
       <HoopPicture hoop={@hoop} seat={seat} label={@description} is_finished={@is_over}>
         if session.current.moves.is_empty() { <DreamStar ring={@hoop.ring}/> }
         <Landings seat={seat}/>
-        if @has_turn and session.aimed_step is some(step) {
+        if @has_turn and preview.step is some(step) {
           <Aim hoop={@hoop} seat={seat} step={step}/>
         }
         for _, shown in animations.playing {

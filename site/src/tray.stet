@@ -5,7 +5,9 @@ import ./dyes { tone }
 import ./game { Pick, Slot, dice_per_roll, rolls_per_game }
 import ./hints
 import ./nudge_buttons { NudgeButtons }
+import ./preview
 import ./session
+import ./turns
 import ./words
 
 pub view Tray() {
@@ -27,7 +29,7 @@ pub view Tray() {
 // It's never `disabled`, since that would take the keyboard's focus away after every pick.
 view DieButton(slot: Slot) {
   live taker = session.current.move_that_took(slot).map(move => session.record.name(move.seat))
-  live step = session.current.preview(Pick(slot, nudge: session.chosen_nudge))
+  live step = session.current.preview(Pick(slot, nudge: preview.nudge))
   live die = @step?.die else session.current.roll()[slot]
   var has_focus = false
 
@@ -35,18 +37,18 @@ view DieButton(slot: Slot) {
     run while @has_focus
     restart on session.current.roll_index(), session.record.rolls
 
-    session.aim_unless_aiming(slot)
+    preview.aim_in_tray_unless_aiming(slot)
   }
 
   fn set_focus(is_focused: Bool) {
     @has_focus = is_focused
-    session.aim(if is_focused { slot } else { none })
+    preview.aim_in_tray(if is_focused { slot } else { none })
   }
 
   fn take_die(event: PointerEvent) {
     // A tap leaves the focus here too, but on a phone a preview would hide the latest moves.
     if event.touch { set_focus(false) }
-    session.pick(slot)
+    turns.pick_for_person(slot)
   }
 
   <button
@@ -54,12 +56,12 @@ view DieButton(slot: Slot) {
     class="plain die {tone(@step?.outcome else :winds)}"
     class.taken={@taker is not none}
     class.stuck={@taker is none and @step is none}
-    class.lifted={@step is not none and session.aimed_slot == slot}
+    class.lifted={@step is not none and preview.slot == slot}
     aria-label="Skip {@die}"
     aria-describedby="caption-{slot}"
     aria-disabled={@step is none or session.is_rivals_turn}
-    on.pointermove={session.aim(slot)}
-    on.pointerleave={session.aim(none)}
+    on.pointermove={preview.aim_in_tray(slot)}
+    on.pointerleave={preview.aim_in_tray(none)}
     on.focus={set_focus(true)}
     on.blur={set_focus(false)}
     on.click={take_die(event)}
