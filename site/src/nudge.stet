@@ -14,9 +14,6 @@ pub table Nudge | shift: Int | label: Str {
 
 pub Nudge is Json
 
-// A pick by the number that its die shows, wherever that lies on the table.
-pub data Play { die: Die, nudge: Nudge? }
-
 // The number that a die is taken as, or none if a player who holds this many can't nudge it so.
 pub fn taken_as(die: Die, nudge: Nudge?, held: NudgeCount) -> Die? {
   claim match nudge {

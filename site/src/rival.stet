@@ -1,9 +1,10 @@
 // The computer's players. Each weighs what a pick gains for it against what the dice that it leaves
 // would gain for its opponent. None of them sees past the roll that's on the table.
 import json { Json }
+import ./candidate { Candidate }
 import ./game { Game, Pick, Roll, Seat, dice_per_roll, picks_per_roll, same_legal_picks }
 import ./hoop { Hoop, points_of }
-import ./nudge { Nudge, NudgeCount, Play, held_after, taken_as }
+import ./nudge { Nudge, NudgeCount, held_after, taken_as }
 import ./ring { Die }
 import ./weighing { Choice, Holding, best_lead_is_greatest, choice_in, value }
 
@@ -44,9 +45,9 @@ pub fn Rival.choose(self, game: Game) -> Pick? {
   // No pick that a person could make weighs more.
   claim if result is some(chosen) and game.turn() is some(seat) {
     choice = choice_in(game, seat)
-    most = choice.weight(play_of(game.roll(), chosen), @foresight, @wariness)
+    most = choice.weight(candidate_of(game.roll(), chosen), @foresight, @wariness)
     every pick in game.legal_picks() {
-      choice.weight(play_of(game.roll(), pick), @foresight, @wariness) <= most
+      choice.weight(candidate_of(game.roll(), pick), @foresight, @wariness) <= most
     }
   }
 
@@ -67,14 +68,18 @@ pub fn Rival.choose(self, game: Game) -> Pick? {
   prove identical(position.choice(), choice_in(game, seat))
   prove game.legal_picks().has(Pick(game.free_slots()[0]))
   prove every slot in game.free_slots() { position.dice.has(game.roll()[slot]) }
-  prove every pick in game.legal_picks() { position.choice().allows(play_of(game.roll(), pick)) }
+  prove every pick in game.legal_picks() {
+    position.choice().allows(candidate_of(game.roll(), pick))
+  }
 
   // Of picks that weigh the same, this takes the first.
   roll = game.roll()
-  game.legal_picks().max_by(pick => position.weight_for(self, play_of(roll, pick)))
+  game.legal_picks().max_by(pick => position.weight_for(self, candidate_of(roll, pick)))
 }
 
-fn play_of(roll: Roll, pick: Pick) -> Play { Play { die: roll[pick.slot], nudge: pick.nudge } }
+fn candidate_of(roll: Roll, pick: Pick) -> Candidate {
+  Candidate { die: roll[pick.slot], nudge: pick.nudge }
+}
 
 spec fn final_score(game: Game, last_pick: Pick) -> Int {
   number = game.number(last_pick) else return 0
@@ -94,30 +99,30 @@ pub proof fn later_rolls_are_ignored(rival: Rival, one: Game, other: Game) {
   same_legal_picks(one, other)
 }
 
-fn Position.weight_for(self, rival: Rival, play: Play) -> Int {
-  proved require @is_in_a_roll() and @choice().allows(play)
-  claim result == @choice().weight(play, rival.foresight, rival.wariness)
+fn Position.weight_for(self, rival: Rival, candidate: Candidate) -> Int {
+  proved require @is_in_a_roll() and @choice().allows(candidate)
+  claim result == @choice().weight(candidate, rival.foresight, rival.wariness)
   claim if @picks_left == 1 {
-    result == 1000 * points_of(@mine.after(play).hoop.stars) - 100 * value(@mine.holding(), 1)
+    result == 1000 * points_of(@mine.after(candidate).hoop.stars) - 100 * value(@mine.holding(), 1)
   }
 
-  (gain, reply) = @weigh(play, rival.foresight, none)
+  (gain, reply) = @weigh(candidate, rival.foresight, none)
   prove if @picks_left == 1 {
-    gain == 10 * points_of(@mine.after(play).hoop.stars) - value(@mine.holding(), 1)
+    gain == 10 * points_of(@mine.after(candidate).hoop.stars) - value(@mine.holding(), 1)
   }
 
   gain * 100 - reply * rival.wariness
 }
 
-// What this play gains, and the most that the opponent can then make of the dice that are left.
-// Given a margin to beat, it settles for any reply that holds the play to that.
-fn Position.weigh(self, play: Play, foresight: Int, to_beat: Int?) -> (Int, Int) {
-  proved require @is_in_a_roll() and @choice().allows(play)
-  spec most = @choice().reply(play, foresight - 1)
-  claim result.0 == @choice().gain(play)
+// What this candidate gains, and the most that the opponent can then make of the dice that are
+// left. Given a margin to beat, it settles for any reply that holds the candidate to that.
+fn Position.weigh(self, candidate: Candidate, foresight: Int, to_beat: Int?) -> (Int, Int) {
+  proved require @is_in_a_roll() and @choice().allows(candidate)
+  spec most = @choice().reply(candidate, foresight - 1)
+  claim result.0 == @choice().gain(candidate)
   claim result.1 == most or (to_beat is some(margin) and result.0 - margin <= result.1 < most)
 
-  next = @after(play)
+  next = @after(candidate)
   own_picks_left = next.picks_left / 2
   gain = next.theirs.worth(own_picks_left) - @mine.worth(own_picks_left + 1)
   is_roll_spent = next.dice.size <= dice_per_roll - picks_per_roll
@@ -128,23 +133,24 @@ fn Position.weigh(self, play: Play, foresight: Int, to_beat: Int?) -> (Int, Int)
 // Stops early at a margin that's `enough`. With nudges, a roll has too many lines to try them all.
 fn Position.best_margin(self, foresight: Int, enough: Int?) -> Int {
   proved require @is_in_a_roll()
-  spec most = @choice().best_lead(@choice().plays(), foresight - 1)
+  spec most = @choice().best_lead(@choice().candidates(), foresight - 1)
   claim result == most or (enough is some(least) and least <= result < most)
 
-  plays = @plays()
-  proof best_lead_is_greatest(@choice(), @choice().plays(), foresight - 1)
+  candidates = @candidates()
+  proof best_lead_is_greatest(@choice(), @choice().candidates(), foresight - 1)
   var best: Int? = none
-  for at, play in plays {
+  for at, candidate in candidates {
     invariant if best is some(margin) {
       margin <= most
-        and every tried in plays[..at] { @choice().lead(tried, foresight - 1) <= margin }
+        and every tried in candidates[..at] { @choice().lead(tried, foresight - 1) <= margin }
     } else {
       at == 0
     }
 
-    (gain, reply) = @weigh(play, foresight, best)
+    (gain, reply) = @weigh(candidate, foresight, best)
     margin = max(gain - reply, best else (gain - reply))
-    prove @choice().lead(play, foresight - 1) == gain - @choice().reply(play, foresight - 1)
+    prove @choice().lead(candidate, foresight - 1)
+      == gain - @choice().reply(candidate, foresight - 1)
     if enough is some(least) and margin >= least { return margin }
     best = margin
   }
@@ -152,30 +158,34 @@ fn Position.best_margin(self, foresight: Int, enough: Int?) -> Int {
   best else panic("there's no die on the table")
 }
 
-// The unnudged plays come first, since they're usually the best, and so end a search soonest.
-const every_play = plays_with(none) + plays_with(:down) + plays_with(:up)
+// The unnudged candidates come first, since they're usually the best, and so end a search soonest.
+const every_candidate = candidates_with(none) + candidates_with(:down) + candidates_with(:up)
 
-fn plays_with(nudge: Nudge?) -> List<Play> { List.filled_by(6, i => Play { die: 6 - i, nudge }) }
+fn candidates_with(nudge: Nudge?) -> List<Candidate> {
+  List.filled_by(6, i => Candidate { die: 6 - i, nudge })
+}
 
-fn Position.plays(self) -> List<Play> {
-  claim every play: Play { result.has(play) == @choice().allows(play) }
+fn Position.candidates(self) -> List<Candidate> {
+  claim every candidate: Candidate { result.has(candidate) == @choice().allows(candidate) }
 
-  every_play.filter(
-    play => @dice.has(play.die) and taken_as(play.die, play.nudge, @mine.nudges) is not none
+  every_candidate.filter(
+    candidate => @dice.has(candidate.die)
+      and taken_as(candidate.die, candidate.nudge, @mine.nudges) is not none
   )
 }
 
 // The position as the opponent will see it.
-fn Position.after(self, play: Play) -> Position {
+fn Position.after(self, candidate: Candidate) -> Position {
   var dice = @dice
-  _ = dice.remove(dice.find(play.die) else panic("the die isn't on the table"))
-  Position { mine: @theirs, theirs: @mine.after(play), dice, picks_left: @picks_left - 1 }
+  _ = dice.remove(dice.find(candidate.die) else panic("the die isn't on the table"))
+  Position { mine: @theirs, theirs: @mine.after(candidate), dice, picks_left: @picks_left - 1 }
 }
 
-fn Side.after(self, play: Play) -> Side {
+fn Side.after(self, candidate: Candidate) -> Side {
   var hoop = @hoop
-  step = hoop.wind(taken_as(play.die, play.nudge, @nudges) else panic("the nudge is illegal"))
-  Side { hoop, nudges: held_after(@nudges, play.nudge, step.outcome) }
+  step =
+    hoop.wind(taken_as(candidate.die, candidate.nudge, @nudges) else panic("the nudge is illegal"))
+  Side { hoop, nudges: held_after(@nudges, candidate.nudge, step.outcome) }
 }
 
 // A side's worth, in tenths of a point. An open thread is discounted by a rough chance of its
