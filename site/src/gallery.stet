@@ -122,7 +122,11 @@ fn Gallery.offer(edit self, offered: [Keepsake]) {
   if newcomers.is_empty() { return }
   @keepsakes.append(newcomers)
   @keepsakes.sort_by(it => -it.hoop().score())
-  if @keepsakes.size > capacity { @keepsakes.truncate(capacity) }
+  if @keepsakes.size <= capacity { return }
+
+  // Any that falls off the end scores no more than those that stay.
+  prove every one in @keepsakes { is_fair_to(@keepsakes[..capacity], one) }
+  @keepsakes.truncate(capacity)
 }
 
 // What a finished game offers to the gallery. A rival's keepsake isn't among them.
