@@ -1,8 +1,9 @@
 import json
 import test_tabs { BrowserTab, css, open_blank_tab, open_tab, wait }
-import ./game { Slot }
-import ./helpers { drafted, rolls_from }
-import ./pages { faces, open_game, open_record, points }
+import ./game { Roll, Slot }
+import ./helpers/page_readings { faces, points }
+import ./helpers/page_steps { open_game, open_record }
+import ./helpers/sample_games { drafted, one_to_six, rolls_from }
 import ./record { Record }
 import ./ring { Die, Ring }
 
@@ -52,7 +53,7 @@ test "a die on the rim can be taken, but only from the hoop whose turn it is" {
 test "beside every peg, a rim die takes no click from outside its hoop's square" {
   set_time_limit(120s)
   ring = each(Ring.all)
-  tab = open_record(Record { ring, rival: none, rolls: rolls_from([[1, 2, 3, 4, 5, 6]]) })
+  tab = open_record(Record { ring, rival: none, rolls: rolls_from(one_to_six) })
   var places = Set<Text>()
   for i in 0..20 {
     for side in [".seat-first", ".seat-second"] {
@@ -123,7 +124,7 @@ test "when a rival brings a new roll, a pointer that rests on a die outranks the
 }
 
 test "a nudge changes the preview of the die that's pointed at in the tray" {
-  tab = open_game(0, rolls: [[1, 2, 3, 4, 5, 6]])
+  tab = open_game(0, rolls: one_to_six)
   tab.hover("Skip 4")
   expect tab.texts(css(".forecast")) == ["Skip 4 pegs, crossing nothing."]
   tab.press("+")
@@ -131,7 +132,7 @@ test "a nudge changes the preview of the die that's pointed at in the tray" {
 }
 
 test "a nudge ends the preview of a rim die, or of a die that can't go that way" {
-  tab = open_game(0, rolls: [[1, 2, 3, 4, 5, 6]])
+  tab = open_game(0, rolls: one_to_six)
   tab.hover(each(css("#die-5"), css(".seat-first {rim_die(4)}")))
   expect tab.count(css(".lifted")) == 1 and tab.count(css(".aim")) == 1
   tab.press("+")
@@ -139,7 +140,7 @@ test "a nudge ends the preview of a rim die, or of a die that can't go that way"
 }
 
 test "a rim die that goes from under the pointer takes its preview with it" {
-  tab = open_game(0, rolls: [[1, 2, 3, 4, 5, 6]])
+  tab = open_game(0, rolls: one_to_six)
   tab.click(css("#die-0"))
   for key in ["2", "3"] { tab.press(key) }
   tab.hover(css(".seat-second {rim_die(6)}"))
@@ -156,7 +157,7 @@ test "a rim die that goes from under the pointer takes its preview with it" {
 }
 
 test "an undo doesn't hand a rim die's preview to the other player" {
-  tab = open_game(1, rolls: [[1, 2, 3, 4, 5, 6]])
+  tab = open_game(1, rolls: one_to_six)
   tab.hover(css(".seat-second {rim_die(2)}"))
   expect tab.count(css(".lifted")) == 1
   tab.press("u")
@@ -164,7 +165,7 @@ test "an undo doesn't hand a rim die's preview to the other player" {
 }
 
 test "an undone ending brings back no preview from before it" {
-  tab = open_game(49, rolls: [[1, 2, 3, 4, 5, 6]])
+  tab = open_game(49, rolls: one_to_six)
   if each(true, false) { tab.hover(css("#die-5")) } else { tab.focus(css("#die-5")) }
   expect tab.count(css(".lifted")) == 1
   tab.press("5")
@@ -194,7 +195,7 @@ test "whatever is done in either tab, a preview is of a die that has the pointer
   steps: [(Gesture, Change, Bool); 4],
 ) {
   set_time_limit(120s)
-  tab = open_game(if is_late { 48 } else { 2 }, rolls: [[1, 2, 3, 4, 5, 6]])
+  tab = open_game(if is_late { 48 } else { 2 }, rolls: one_to_six)
   other = open_tab("/")
   var pointer = Pointer.nowhere
   for (gesture, change, is_elsewhere) in steps {

@@ -1,5 +1,7 @@
 import test_tabs { BoundingBox, css, open_blank_tab, open_tab, wait }
-import ./pages { faces, open_game, points, saved_game, take_dice }
+import ./helpers/page_readings { faces, is_undo_dimmed, picks_left, points, saved_game }
+import ./helpers/page_steps { open_game, take_dice }
+import ./helpers/sample_games { one_to_six, pentagram_path }
 
 with test_tabs
 
@@ -8,7 +10,7 @@ test "a first visit has two bare hoops and six dice" {
   expect tab.count(css(".player .peg")) == 26
   expect tab.count(css(".die")) == 6 and tab.count(css(".dream")) == 2
   expect points(tab) == ["0", "0", "0", "0"]
-  expect tab.texts(css(".picks")) == ["25 picks left", "25 picks left"]
+  expect picks_left(tab) == ["25 picks left", "25 picks left"]
 }
 
 test "the faint star on a bare hoop is nowhere near a peg" {
@@ -33,7 +35,7 @@ test "points are at risk until a snap loses them or a star banks them" {
   take_dice(tab, [2, 3])
   expect points(tab) == ["0", "11", "0", "0"]
   expect tab.count(css(".strand")) == 0
-  expect tab.texts(css(".picks")) == ["20 picks left", "21 picks left"]
+  expect picks_left(tab) == ["20 picks left", "21 picks left"]
 }
 
 test "a long thread keeps the top bonus lit" {
@@ -53,8 +55,7 @@ test "a game's sixty dice have every number among them" {
 test "a hoop draws its star, its open strand, its start and its tip" {
   tab = open_game(11)
   expect tab.count(css(".bead")) == 5 and tab.count(css(".dream")) == 0
-  expect tab.attribute(css(".seat-first .star"), "d")
-    == "M0.0,-100.0 L66.3,74.9 L-99.3,-12.1 L82.3,-56.8 L-23.9,97.1 L0.0,-100.0"
+  expect tab.attribute(css(".seat-first .star"), "d") == pentagram_path
   expect tab.attribute(css(".seat-first .strand"), "d") == "M46.5,-88.5 L-66.3,74.9"
   expect tab.attribute(css(".seat-first .start"), "transform") == "translate(46.5 -88.5)"
   expect tab.attribute(css(".seat-first .tip"), "cx") == "-66.3"
@@ -115,15 +116,15 @@ test "the game goes on when the browser can't save it" {
 }
 
 test "while storage is full, a reload goes back to the last save, even in an earlier roll" {
-  tab = open_game(0, rolls: [[1, 2, 3, 4, 5, 6]])
+  tab = open_game(0, rolls: one_to_six)
   for key in ["1", "2", "3", "4"] { tab.press(key) }
   tab.set_storage_full(true)
   tab.press("5")
   expect tab.is_visible("Moon, take a die") and tab.is_visible("Roll 2 of 10")
-  expect tab.attribute("Undo", "aria-disabled") == "true"
+  expect is_undo_dimmed(tab)
   tab.reload()
   expect tab.is_visible("Sun, take a die") and tab.is_visible("Roll 1 of 10")
-  expect faces(tab) == [5, 6] and tab.texts(css(".picks")) == ["23 picks left", "23 picks left"]
+  expect faces(tab) == [5, 6] and picks_left(tab) == ["23 picks left", "23 picks left"]
 }
 
 test "a damaged save gives way to a new game" {
@@ -176,11 +177,11 @@ test "keys don't play the game behind a dialog" {
 
 test "with Ctrl or Alt, a number takes no die, and U undoes nothing" {
   modifier = each("ctrl", "alt")
-  tab = open_game(0, rolls: [[1, 2, 3, 4, 5, 6]])
+  tab = open_game(0, rolls: one_to_six)
   tab.press("{modifier}+4")
-  expect tab.texts(css(".picks")) == ["25 picks left", "25 picks left"]
+  expect picks_left(tab) == ["25 picks left", "25 picks left"]
   for key in ["4", "{modifier}+u"] { tab.press(key) }
-  expect tab.texts(css(".picks")) == ["24 picks left", "25 picks left"]
+  expect picks_left(tab) == ["24 picks left", "25 picks left"]
 }
 
 test "muting outlasts a reload" {
@@ -204,7 +205,7 @@ test "the hoops and the tray change places at widths of 620 and 1100" {
     (1099, 1200, Arrangement.tray_below),
     (1100, 1200, Arrangement.tray_between),
   )
-  tab = open_game(0, rolls: [[1, 2, 3, 4, 5, 6]])
+  tab = open_game(0, rolls: one_to_six)
   tab.resize(width, height)
   sun = tab.bounding_box(css(".seat-first .hoop"))
   moon = tab.bounding_box(css(".seat-second .hoop"))

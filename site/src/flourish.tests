@@ -1,7 +1,8 @@
 import json
 import test_tabs { css, open_tab, wait }
-import ./game { Pick }
-import ./pages { open_game, saved_game }
+import ./game { Pick, Roll }
+import ./helpers/page_readings { saved_game }
+import ./helpers/page_steps { open_game }
 import ./record { Record }
 
 with test_tabs

@@ -1,4 +1,4 @@
-import ./helpers { seeded_record }
+import ./helpers/sample_games { seeded_record }
 import ./ring { Die }
 
 fn sample(winder: Str, take dice: List<Die>) -> Keepsake {

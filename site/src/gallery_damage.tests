@@ -1,9 +1,10 @@
 import json { Json }
 import test_tabs { BrowserTab, css }
-import ./game { Seat }
-import ./helpers { drafted }
+import ./game { Roll, Seat }
+import ./helpers/page_readings { gallery_text }
+import ./helpers/page_steps { open_record, take_dice }
+import ./helpers/sample_games { drafted }
 import ./hoop { wound }
-import ./pages { open_record, take_dice }
 import ./record { Record }
 import ./ring { Die, Ring }
 
@@ -89,7 +90,7 @@ test "damage to what's kept for Undo hides no star" {
 test "opening on the last game to end neither repairs a damaged star nor hides the warning" {
   tab = open_with_gallery(`{"stars":` + eight_stars() + "}")
   finish(tab)
-  var tree = json.parse(tab.stored(:local, "shelf") else "").tree()
+  var tree = json.parse(gallery_text(tab)).tree()
 
   // The page from before this one didn't save which stars a game offered.
   if each(false, true) { _ = tree.remove_at(["last_game", "offered"]) }
@@ -111,7 +112,7 @@ test "opening on the last game to end neither repairs a damaged star nor hides t
 test "an undo keeps a star whose twin in what's kept for Undo is damaged" {
   tab = open_with_gallery(`{"stars":` + eight_stars() + "}")
   finish(tab)
-  var tree = json.parse(tab.stored(:local, "shelf") else "").tree()
+  var tree = json.parse(gallery_text(tab)).tree()
   if each(false, true) { _ = tree.remove_at(["last_game", "offered"]) }
   _ = tree.put_at(["last_game", "stars_before", "0", "dice", "0"], json.from_int(9))
   tab.store(:local, "shelf", tree.json())
@@ -189,7 +190,7 @@ test "whatever is damaged, a readable star leaves only for better ones, or if it
   set_time_limit(120s)
   tab = open_with_gallery(`{"stars":` + eight_stars() + "}")
   finish(tab)
-  var tree = json.parse(tab.stored(:local, "shelf") else "").tree()
+  var tree = json.parse(gallery_text(tab)).tree()
   games_star = readable_stars(tree.json())[4]
   for harm in harms {
     (part, depth) = if harm.is_to_undo {
@@ -212,7 +213,7 @@ test "whatever is damaged, a readable star leaves only for better ones, or if it
     tab.click("Roll the dice")
   }
 
-  kept = readable_stars(tab.stored(:local, "shelf") else "")
+  kept = readable_stars(gallery_text(tab))
   expect not (is_undone and kept.has(games_star))
   for star in readable {
     expect kept.has(star)

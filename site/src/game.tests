@@ -1,7 +1,7 @@
-import ./helpers { played }
+import ./helpers/sample_games { one_to_six, played }
 
 test "each player winds the die that they picked on their own hoop" {
-  var game = played([[1, 2, 3, 4, 5, 6]], 0)
+  var game = played(one_to_six, 0)
   expect game.pick(Pick(5)) and game.pick(Pick(0))
   expect game.hoop(:first).thread.tip() == 7
   expect game.hoop(:second).thread.tip() == 2
@@ -9,7 +9,7 @@ test "each player winds the die that they picked on their own hoop" {
 }
 
 test "a die can't be taken twice" {
-  var game = played([[1, 2, 3, 4, 5, 6]], 1)
+  var game = played(one_to_six, 1)
   expect game.preview(Pick(0)) is none
   expect not game.pick(Pick(0))
   expect game.turn() == :second
@@ -42,7 +42,7 @@ fn held(game: Game) -> List<Int> { Seat.all.map(seat => Int(game.nudges(seat))) 
 
 test "a nudge winds the next number, and leaves the other dice and the other player alone" {
   (nudge, peg) = each((Nudge.up, 6), (Nudge.down, 4))
-  var game = played([[1, 2, 3, 4, 5, 6]], 0)
+  var game = played(one_to_six, 0)
   expect held(game) == [3, 3]
   expect game.pick(Pick(3, nudge: nudge))
   expect game.hoop(:first).thread.tip() == peg and held(game) == [2, 3]
@@ -50,7 +50,7 @@ test "a nudge winds the next number, and leaves the other dice and the other pla
 }
 
 test "a nudge never goes past 1 or 6" {
-  var game = played([[1, 2, 3, 4, 5, 6]], 0)
+  var game = played(one_to_six, 0)
   expect not game.pick(each(Pick(0, nudge: :down), Pick(5, nudge: :up)))
   expect game.moves.is_empty() and held(game) == [3, 3]
 }
@@ -73,7 +73,7 @@ test "only an unnudged snap gives a nudge back, and never a fourth" {
     (Pick(3, nudge: :up), Pick(4, nudge: :up), 1),
     (Pick(4), Pick(5), 3),
   )
-  var game = played([[1, 2, 3, 4, 5, 6]], 0)
+  var game = played(one_to_six, 0)
   expect game.pick(out) and game.pick(Pick(0, nudge: :up)) and game.pick(back)
   expect game.hoop(:first).snapped.size == 1 and held(game) == [left, 2]
 }

@@ -1,6 +1,6 @@
 // Compares the hints with what happens when the dice are really taken.
 import ./game { Pick }
-import ./helpers { seeded_record }
+import ./helpers/sample_games { seeded_record }
 import ./ring { Ring }
 
 // What the waiting player could do in this roll, if this die were taken first.

@@ -1,5 +1,6 @@
 import test_tabs { css, wait }
-import ./pages { open_game, points, saved_game, take_dice }
+import ./helpers/page_readings { picks_left, points, saved_game }
+import ./helpers/page_steps { open_game, take_dice }
 
 with test_tabs
 
@@ -36,7 +37,7 @@ test "a rival that was about to pick doesn't pick in the new game" {
   tab.click("New game")
   tab.click("Roll the dice")
   wait(5s)
-  expect tab.texts(css(".picks")) == ["25 picks left", "25 picks left"]
+  expect picks_left(tab) == ["25 picks left", "25 picks left"]
 }
 
 test "each new game has dice of its own" {
@@ -65,7 +66,7 @@ test "a new game that can't be saved is still the one that's played" {
   tab.click("Roll the dice")
   wait(1s)
   take_dice(tab, [0])
-  expect tab.texts(css(".picks")) == ["24 picks left", "25 picks left"]
+  expect picks_left(tab) == ["24 picks left", "25 picks left"]
 }
 
 test "on a phone that's held sideways, the first rivals are in sight" {

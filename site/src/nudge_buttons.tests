@@ -1,18 +1,19 @@
 import json
 import test_tabs { css, open_tab, wait }
-import ./game { Pick }
-import ./helpers { drafted }
-import ./pages { chosen, faces, nudges, open_game, open_record, points, saved_game, take_dice }
+import ./game { Pick, Roll }
+import ./helpers/page_readings { chosen_nudge, faces, nudges, points, saved_game }
+import ./helpers/page_steps { open_game, open_record, take_dice }
+import ./helpers/sample_games { drafted, one_to_six, pentagram_path }
 import ./record { Record }
 import ./rival { Rival }
 
 with test_tabs
 
 test "a nudge changes the dice until it's canceled or spent" {
-  tab = open_game(0, rolls: [[1, 2, 3, 4, 5, 6]])
+  tab = open_game(0, rolls: one_to_six)
   before = tab.screen()
   tab.click("+1")
-  expect faces(tab) == [2, 3, 4, 5, 6] and chosen(tab) == ["+1"]
+  expect faces(tab) == [2, 3, 4, 5, 6] and chosen_nudge(tab) == ["+1"]
   tab.fire_event(css("#die-5"), "click")
   tab.press("1")
   tab.press("escape")
@@ -23,7 +24,7 @@ test "a nudge changes the dice until it's canceled or spent" {
   expect saved_game(tab).picks == [Pick(3, nudge: :up)]
   expect tab.attribute(css(".seat-first .strand"), "d") == "M0.0,-100.0 L23.9,97.1"
   expect tab.texts(css(".moves p")) == ["Sun nudged a 4 to a 5."]
-  expect faces(tab) == [1, 2, 3, 5, 6] and chosen(tab) == []
+  expect faces(tab) == [1, 2, 3, 5, 6] and chosen_nudge(tab) == []
   expect nudges(tab) == ["2 nudges", "3 nudges"]
 }
 
@@ -32,21 +33,21 @@ test "a key or a button chooses its nudge in place of the other, and then cancel
   tab = open_game(0)
   tab.click(other)
   tab.press(key)
-  expect chosen(tab) == [label]
+  expect chosen_nudge(tab) == [label]
   if each(true, false) { tab.press(key) } else { tab.click(label) }
-  expect chosen(tab) == []
+  expect chosen_nudge(tab) == []
 }
 
 test "the keypad's + works too, though it needs no Shift" {
   tab = open_game(0)
   tab.key_down("+")
-  expect chosen(tab) == ["+1"]
+  expect chosen_nudge(tab) == ["+1"]
 }
 
 test "Escape closes a dialog without canceling the nudge behind it" {
   tab = open_game(0)
   for key in ["-", "?", "=", "escape"] { tab.press(key) }
-  expect chosen(tab) == ["−1"] and tab.count(css("dialog")) == 0
+  expect chosen_nudge(tab) == ["−1"] and tab.count(css("dialog")) == 0
 }
 
 test "a nudged die is previewed by its new number, and the star outlasts a reload" {
@@ -90,20 +91,20 @@ test "nobody can choose a nudge that they don't hold, or choose one for the riva
   before = tab.screen()
   for key in ["-", "+", "="] {
     tab.press(key)
-    expect chosen(tab) == [] and tab.screen() == before
+    expect chosen_nudge(tab) == [] and tab.screen() == before
   }
 
   tab.fire_event("+1", "click")
-  expect chosen(tab) == [] and tab.screen() == before
+  expect chosen_nudge(tab) == [] and tab.screen() == before
   wait(3s)
-  expect chosen(tab) == []
+  expect chosen_nudge(tab) == []
 }
 
 test "a chosen nudge never carries into another turn or game, whichever tab begins it" {
   tab = open_game(each(0, 4))
   other = open_tab("/")
   tab.click("+1")
-  expect chosen(other) == []
+  expect chosen_nudge(other) == []
   mover = if each(true, false) { tab } else { other }
   if each(true, false) {
     take_dice(mover, [4])
@@ -112,7 +113,7 @@ test "a chosen nudge never carries into another turn or game, whichever tab begi
     mover.click("Roll the dice")
   }
 
-  expect chosen(tab) == []
+  expect chosen_nudge(tab) == []
 }
 
 test "a nudged pick that loses its turn to another tab spends nothing, and isn't kept" {
@@ -125,7 +126,7 @@ test "a nudged pick that loses its turn to another tab spends nothing, and isn't
     is_heard: false,
   )
   tab.click(css("#die-0"))
-  expect saved_game(tab).picks == [Pick(5)] and chosen(tab) == []
+  expect saved_game(tab).picks == [Pick(5)] and chosen_nudge(tab) == []
 }
 
 test "a rival shows its nudge before it takes the die, and Escape doesn't stop it" {
@@ -133,11 +134,11 @@ test "a rival shows its nudge before it takes the die, and Escape doesn't stop i
   tab = open_record(Record { ..drafted([1; 10], [4; 9], [1, 5]), rival })
   wait(1s)
   tab.press("escape")
-  expect chosen(tab) == ["+1"] and tab.count(css("#die-5.lifted .pip")) == 6
+  expect chosen_nudge(tab) == ["+1"] and tab.count(css("#die-5.lifted .pip")) == 6
   expect saved_game(tab).picks.size == 19
   wait(1s)
   expect tab.is_visible("{rival.label} nudged a 5 to a 6, closed a star and banked 50 points.")
-  expect chosen(tab) == []
+  expect chosen_nudge(tab) == []
 }
 
 test "the chart, the gallery and the saved picture show a nudged star as it was wound" {
@@ -150,12 +151,11 @@ test "the chart, the gallery and the saved picture show a nudged star as it was 
   expect tab.texts(css(".banked dd")) == ["55", "34"]
   expect tab.attribute(css(".seat-first .kept"), "d") == "M0,100 H40 V82 H170 V9 H250"
 
-  pentagram = "M0.0,-100.0 L66.3,74.9 L-99.3,-12.1 L82.3,-56.8 L-23.9,97.1 L0.0,-100.0"
   tab.reload()
   tab.click("Best stars")
   expect tab.texts(css("dialog h3"))[0] == "Casopix, 55 points"
-  expect tab.count(css("dialog .star[d='{pentagram}']")) == 1
+  expect tab.count(css("dialog .star[d='{pentagram_path}']")) == 1
   tab.click(css("dialog li:first-child .save"))
   picture = tab.downloads()[0].text()
-  expect picture.contains(pentagram) and picture.contains(">55 points ·")
+  expect picture.contains(pentagram_path) and picture.contains(">55 points ·")
 }

@@ -3,8 +3,9 @@
 import test_tabs { BrowserTab, css }
 import ./game { Game, Pick }
 import ./geometry { path_along, peg_point }
-import ./helpers { seeded_record }
-import ./pages { nudges, open_game, open_record, take_dice }
+import ./helpers/page_readings { nudges }
+import ./helpers/page_steps { open_game, open_record, take_dice }
+import ./helpers/sample_games { one_to_six, seeded_record }
 import ./ring { Die, Ring }
 
 with test_tabs
@@ -72,7 +73,7 @@ test "the page shows the game as it stands after every pick, on every ring" {
 }
 
 test "a way home that would snap isn't shown, and only a plain snap wins a nudge back" {
-  tab = open_game(0, rolls: [[1, 2, 3, 4, 5, 6]])
+  tab = open_game(0, rolls: one_to_six)
   for key in ["+", "5", "1"] { tab.press(key) }
   expect nudges(tab) == ["2 nudges", "3 nudges"] and tab.count(css(".needed")) == 0
 

@@ -1,6 +1,6 @@
 import test_tabs { css }
-import ./helpers { seeded_record }
-import ./pages { open_game, whole_game }
+import ./helpers/page_steps { open_game }
+import ./helpers/sample_games { pentagram_path, seeded_record, whole_game }
 import ./ring { Die }
 
 // The shapes in one of the picture's groups.
@@ -21,8 +21,7 @@ test "each player saves their own star, with their own score" with test_tabs {
   expect yours.contains(">11 points · 5 crossings + 6 for 1 star<")
   expect yours.contains(">Wound by you against Tassel ·")
   expect ["stars", "crossings", "pegs"].map(id => shapes_in(yours, id).size) == [1, 5, 13]
-  expect shapes_in(yours, "stars")[0]
-    .contains("M0.0,-100.0 L66.3,74.9 L-99.3,-12.1 L82.3,-56.8 L-23.9,97.1 L0.0,-100.0")
+  expect shapes_in(yours, "stars")[0].contains(pentagram_path)
   expect shapes_in(yours, "stars")[0].contains("#ffc857")
   expect theirs.contains(">1 point · 0 crossings + 1 for 1 star<")
 }

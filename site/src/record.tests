@@ -1,10 +1,10 @@
 import json
 import test_tabs { css, open_blank_tab }
-import ./helpers { rolls_from }
-import ./pages { nudges, points }
+import ./helpers/page_readings { nudges, points }
+import ./helpers/sample_games { one_to_six, rolls_from }
 
 fn record_with(picks: [Pick]) -> Record {
-  Record { ring: :classic, rival: none, rolls: rolls_from([[1, 2, 3, 4, 5, 6]]), picks }
+  Record { ring: :classic, rival: none, rolls: rolls_from(one_to_six), picks }
 }
 
 test "a saved pick that breaks the rules is ignored" {

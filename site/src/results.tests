@@ -1,6 +1,8 @@
 import test_tabs { css }
 import ./game { Pick, Roll }
-import ./pages { open_game, open_record, points, saved_game, take_dice, whole_game }
+import ./helpers/page_readings { points, saved_game }
+import ./helpers/page_steps { open_game, open_record, take_dice }
+import ./helpers/sample_games { whole_game }
 
 with test_tabs
 

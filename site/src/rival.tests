@@ -1,5 +1,5 @@
 import ./game { Roll, Seat }
-import ./helpers { drafted, played, seeded_rolls }
+import ./helpers/sample_games { drafted, played, seeded_rolls }
 import ./hoop { wound }
 
 // The die that a rival takes, or none if it nudges one.

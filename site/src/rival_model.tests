@@ -3,7 +3,7 @@
 // many picks they have, or where the roll ends. Its numbers are its own, and not the rivals' table.
 import random
 import ./game { Game, Pick, Rolls, Seat }
-import ./helpers { seeded_rolls }
+import ./helpers/sample_games { seeded_rolls }
 import ./nudge { Nudge }
 import ./ring { Ring }
 import ./rival { Rival }

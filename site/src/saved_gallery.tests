@@ -1,10 +1,11 @@
 import json { Json }
-import test_tabs { BrowserTab, css, open_tab, wait }
-import ./game { Pick }
-import ./helpers { seeded_record }
+import test_tabs { css, open_tab, wait }
 import ./gallery { Gallery }
+import ./game { Pick, Roll }
+import ./helpers/page_readings { gallery_text, picks_left, saved_game, saved_winders }
+import ./helpers/page_steps { open_game, open_record, take_dice }
+import ./helpers/sample_games { seeded_record, whole_game }
 import ./keepsake { Keepsake }
-import ./pages { open_game, open_record, saved_game, saved_winders, take_dice, whole_game }
 import ./record { Record }
 import ./ring { Ring }
 import ./rival { Rival }
@@ -155,13 +156,13 @@ test "a star that an undone ending pushed out of a full gallery comes back" {
   expect saved_winders(tab) == ["You", "0", "1", "2", "3", "4", "5", "6"]
   tab.reload()
   tab.click("Undo")
-  expect tab.texts(css(".picks")) == ["1 pick left", "1 pick left"]
+  expect picks_left(tab) == ["1 pick left", "1 pick left"]
   expect saved_winders(tab) == ["0", "1", "2", "3", "4", "5", "6", "7"]
 }
 
 test "an undo takes down stars that the page from before Undo hung up" {
   tab = open_game(50, rolls: whole_game)
-  stars = json.decode<Gallery>(tab.stored(:local, "shelf") else "").keepsakes
+  stars = json.decode<Gallery>(gallery_text(tab)).keepsakes
   tab.store(:local, "shelf", json.encode(OldGallery { stars }))
   if each(false, true) { tab.reload() }
   expect saved_winders(tab) == ["Sun", "Moon"]

@@ -1,10 +1,11 @@
 import json
 import test_tabs { BrowserTab, css, open_blank_tab, open_tab, wait }
-import ./game { Rolls }
-import ./helpers { rolls_from, seeded_rolls }
-import ./pages {
-  chosen, faces, nudges, open_game, open_record, points, saved_game, saved_winders, take_dice,
+import ./game { Roll, Rolls }
+import ./helpers/page_readings {
+  chosen_nudge, faces, nudges, picks_left, saved_game, saved_winders,
 }
+import ./helpers/page_steps { open_game, open_record, take_dice }
+import ./helpers/sample_games { one_to_six, rolls_from, seeded_rolls }
 import ./rival { Rival }
 
 with test_tabs
@@ -48,7 +49,7 @@ test "neither the page nor the rival's pick gives away a later roll" {
 }
 
 test "a rival takes its turn behind a dialog, and that can be undone once it's closed" {
-  tab = open_game(0, rolls: [[1, 2, 3, 4, 5, 6]], rival: :tassel)
+  tab = open_game(0, rolls: one_to_six, rival: :tassel)
   for key in ["3", "?"] { tab.press(key) }
   wait(3s)
   expect tab.texts(css("dialog h2")) == ["How to play"]
@@ -172,21 +173,21 @@ test "deleting the saved game deals new dice, and leaves the last game's star" {
   tab.store(:local, "game", none)
   expect saved_winders(tab) == ["You"]
   expect saved_game(tab).rolls != first_dice and faces(tab) == saved_game(tab).rolls[0]
-  expect tab.texts(css(".picks")) == ["25 picks left", "25 picks left"]
+  expect picks_left(tab) == ["25 picks left", "25 picks left"]
   tab.reload()
   tab.click("Best stars")
   expect tab.texts(css("dialog small")) == ["Wound by you against Bobbin"]
 }
 
 test "when another tab removes the game, the page is as on a first visit, with no nudge chosen" {
-  tab = open_record(Record { ring: :wide, rival: none, rolls: rolls_from([[1, 2, 3, 4, 5, 6]]) })
+  tab = open_record(Record { ring: :wide, rival: none, rolls: rolls_from(one_to_six) })
   for key in ["1", "2", "+"] { tab.press(key) }
-  expect chosen(tab) == ["+1"]
+  expect chosen_nudge(tab) == ["+1"]
   tab.store(:local, "game", none)
   expect tab.texts(css(".player h2")) == ["You", "Bobbin"]
   expect tab.count(css(".seat-first .peg")) == 13
-  expect tab.texts(css(".picks")) == ["25 picks left", "25 picks left"]
-  expect nudges(tab) == ["3 nudges", "3 nudges"] and chosen(tab) == []
+  expect picks_left(tab) == ["25 picks left", "25 picks left"]
+  expect nudges(tab) == ["3 nudges", "3 nudges"] and chosen_nudge(tab) == []
 }
 
 type Event = pick | new_game | delete | delete_unheard | damage_and_delete

@@ -1,5 +1,5 @@
 import test_tabs
-import ./pages { open_game, take_dice }
+import ./helpers/page_steps { open_game, take_dice }
 
 type SilentSpeaker {}
 

@@ -1,18 +1,15 @@
 import json
 import test_tabs { BrowserTab, css, open_tab, wait }
 import ./game { Pick, Roll }
-import ./helpers { drafted, seeded_record }
-import ./pages {
-  chosen, faces, nudges, open_game, open_record, points, saved_game, saved_winders, take_dice,
+import ./helpers/page_readings {
+  chosen_nudge, faces, is_undo_dimmed, nudges, picks_left, points, saved_game, saved_winders,
 }
+import ./helpers/page_steps { open_game, open_record, take_dice }
+import ./helpers/sample_games { drafted, one_to_six, seeded_record }
 import ./record { Record }
 import ./rival { Rival }
 
 with test_tabs
-
-const one_to_six: List<Roll> = [[1, 2, 3, 4, 5, 6]]
-
-fn is_dimmed(tab: BrowserTab) -> Bool { tab.attribute("Undo", "aria-disabled") == "true" }
 
 fn press_keys(tab: BrowserTab, keys: [Str]) {
   for key in keys { tab.press(key) }
@@ -22,29 +19,29 @@ test "between friends, each undo takes back one pick, until none is left" {
   tab = open_game(0, rolls: one_to_six)
   at_first = tab.screen()
   tab.press("u")
-  expect is_dimmed(tab) and tab.screen() == at_first
+  expect is_undo_dimmed(tab) and tab.screen() == at_first
 
   press_keys(tab, ["4", "2"])
   tab.click("Undo")
   expect tab.is_visible("Moon, take a die") and faces(tab) == [1, 2, 3, 5, 6]
   expect tab.count(css(".seat-second .strand")) == 0
-  expect tab.texts(css(".picks")) == ["24 picks left", "25 picks left"]
+  expect picks_left(tab) == ["24 picks left", "25 picks left"]
   expect tab.attribute(css(".seat-first .strand"), "d") == "M0.0,-100.0 L66.3,74.9"
-  expect tab.texts(css(".moves p")) == ["Sun took a 4."] and not is_dimmed(tab)
+  expect tab.texts(css(".moves p")) == ["Sun took a 4."] and not is_undo_dimmed(tab)
 
   tab.click("Undo")
   expect tab.is_visible("Sun, take a die") and faces(tab) == [1, 2, 3, 4, 5, 6]
-  expect is_dimmed(tab) and tab.is_focused("Undo") and tab.screen() == at_first
+  expect is_undo_dimmed(tab) and tab.is_focused("Undo") and tab.screen() == at_first
 }
 
 test "Undo is dimmed once the next roll is out, also after a reload and in another tab" {
   tab = open_game(0, rolls: one_to_six)
   press_keys(tab, ["1", "2", "3", "4"])
-  expect not is_dimmed(tab)
+  expect not is_undo_dimmed(tab)
   tab.press("5")
   if each(false, true) { tab.reload() }
   for shown in [tab, open_tab("/")] {
-    expect is_dimmed(shown)
+    expect is_undo_dimmed(shown)
     shown.press("u")
     shown.fire_event("Undo", "click")
     expect shown.is_visible("Roll 2 of 10") and saved_game(shown).picks.size == 5
@@ -52,20 +49,20 @@ test "Undo is dimmed once the next roll is out, also after a reload and in anoth
 
   wait(1s)
   tab.press("1")
-  expect not is_dimmed(tab)
+  expect not is_undo_dimmed(tab)
   tab.click("Undo")
   expect tab.is_visible("Moon, take a die") and tab.is_visible("Roll 2 of 10")
-  expect faces(tab) == [1, 2, 3, 4, 5, 6] and is_dimmed(tab)
-  expect tab.texts(css(".picks")) == ["22 picks left", "23 picks left"]
+  expect faces(tab) == [1, 2, 3, 4, 5, 6] and is_undo_dimmed(tab)
+  expect picks_left(tab) == ["22 picks left", "23 picks left"]
 }
 
 test "against a rival, a pick can be undone until either player brings the next roll" {
   tab = open_game(4, rolls: one_to_six, rival: :tassel)
   tab.press("5")
-  expect tab.is_visible("Tassel is choosing…") and is_dimmed(tab)
+  expect tab.is_visible("Tassel is choosing…") and is_undo_dimmed(tab)
   tab.press("u")
   wait(3s)
-  expect saved_game(tab).picks.size == 6 and is_dimmed(tab)
+  expect saved_game(tab).picks.size == 6 and is_undo_dimmed(tab)
 
   tab.press("{faces(tab)[0]}")
   wait(3s)
@@ -80,7 +77,7 @@ test "against a rival, a pick can be undone until either player brings the next 
 
   tab.press("{free[0]}")
   wait(3s)
-  expect saved_game(tab).picks.size == 10 and is_dimmed(tab)
+  expect saved_game(tab).picks.size == 10 and is_undo_dimmed(tab)
 }
 
 test "a finished game can be undone as far as its last roll" {
@@ -89,12 +86,12 @@ test "a finished game can be undone as far as its last roll" {
   tab = open_game(50, rolls: one_to_six, rival: rival)
   expect not saved_winders(tab).is_empty()
   for _ in 0..undos {
-    expect not is_dimmed(tab)
+    expect not is_undo_dimmed(tab)
     tab.click("Undo")
     expect saved_winders(tab) == []
   }
 
-  expect is_dimmed(tab)
+  expect is_undo_dimmed(tab)
   tab.press("u")
   expect tab.is_visible(prompt) and tab.is_visible("Roll 10 of 10") and faces(tab).size == free
 }
@@ -103,7 +100,7 @@ test "a dimmed Undo doesn't even cancel a nudge" {
   tab = open_game(0)
   press_keys(tab, ["+", "u"])
   tab.fire_event("Undo", "click")
-  expect chosen(tab) == ["+1"]
+  expect chosen_nudge(tab) == ["+1"]
 }
 
 test "an undone star gives back its nudge and its hints, after a reload and in another tab" {
@@ -117,7 +114,7 @@ test "an undone star gives back its nudge and its hints, after a reload and in a
   for shown in [tab, other] {
     expect points(shown) == ["3", "0", "0", "0"] and nudges(shown) == ["3 nudges", "3 nudges"]
     expect shown.texts(css(".seat-first .needed")) == ["Closes with a 5"]
-    expect faces(shown) == [6, 1, 1] and chosen(shown) == []
+    expect faces(shown) == [6, 1, 1] and chosen_nudge(shown) == []
     expect shown.texts(css(".nudge-buttons .closes")) == ["−1"]
   }
 }
@@ -172,12 +169,12 @@ test "U does nothing behind a dialog, counts once when it's held, and cancels a 
   tab = open_game(0, rolls: one_to_six)
   press_keys(tab, ["4", "2", "+", "?", "u"])
   tab.click("Got it")
-  expect saved_game(tab).picks == [Pick(3), Pick(1)] and chosen(tab) == ["+1"]
+  expect saved_game(tab).picks == [Pick(3), Pick(1)] and chosen_nudge(tab) == ["+1"]
   tab.key_down("u")
   wait(1s)
   tab.key_repeat("u")
   tab.key_up("u")
-  expect faces(tab) == [1, 2, 3, 5, 6] and chosen(tab) == []
+  expect faces(tab) == [1, 2, 3, 5, 6] and chosen_nudge(tab) == []
 }
 
 test "holding Enter on Undo counts once too" {
@@ -233,7 +230,8 @@ test "through a whole game, each undo shows just what the page did before that p
       expect tab.screen() == before
     }
 
-    expect is_dimmed(tab) and saved_game(tab) == Record { ..record, picks: record.picks[..first] }
+    expect is_undo_dimmed(tab)
+      and saved_game(tab) == Record { ..record, picks: record.picks[..first] }
     for pick in record.picks[first..first + 5] { make_pick(tab, pick) }
   }
 }

@@ -1,12 +1,37 @@
+// Dice and games for any test to start from.
 import random
-import ./game { Game, Pick, Roll, Rolls, dice_per_roll, picks_per_roll, rolls_per_game }
-import ./record { Record }
-import ./ring { Die, Ring }
-import ./rival { Rival }
+import ../game { Game, Pick, Roll, Rolls, dice_per_roll, picks_per_roll, rolls_per_game }
+import ../record { Record }
+import ../ring { Die, Ring }
+import ../rival { Rival }
+
+pub const one_to_six: List<Roll> = [[1, 2, 3, 4, 5, 6]]
+
+// Played from left to right, the first player winds 4 4 4 4 5 and closes a pentagram on the ninth
+// pick. The second winds 4 4 6 for one crossing, and snaps with a 5 on the eighth.
+pub const opening: List<Roll> = [[4, 4, 4, 4, 4, 1], [6, 4, 5, 5, 1, 2], [6, 1, 5, 2, 3, 4]]
+
+// How the first player's pentagram is drawn.
+pub const pentagram_path = "M0.0,-100.0 L66.3,74.9 L-99.3,-12.1 L82.3,-56.8 L-23.9,97.1 L0.0,-100.0"
+
+// The game goes on from the opening with 6s and 5s, which snap every thread at its second strand.
+// In the last roll, the second player closes a triangle on the very last pick.
+pub const whole_game: List<Roll> = [
+  [4, 4, 4, 4, 4, 1],
+  [6, 4, 5, 5, 6, 2],
+  [6, 5, 5, 6, 6, 1],
+  [5, 5, 6, 6, 5, 1],
+  [5, 6, 6, 5, 5, 1],
+  [6, 6, 5, 5, 6, 1],
+  [6, 5, 5, 6, 6, 1],
+  [5, 5, 6, 6, 5, 1],
+  [5, 6, 6, 5, 5, 1],
+  [3, 1, 3, 1, 4, 1],
+]
 
 // A game's rolls that begin with these, and then repeat the last of them.
-pub fn rolls_from(opening: [Roll]) -> Rolls {
-  List.filled_by(rolls_per_game, i => opening[min(i, opening.size - 1)])
+pub fn rolls_from(first_rolls: [Roll]) -> Rolls {
+  List.filled_by(rolls_per_game, i => first_rolls[min(i, first_rolls.size - 1)])
 }
 
 pub fn seeded_rolls(seed: Int) -> Rolls {
@@ -21,8 +46,8 @@ pub fn seeded_rolls(seed: Int) -> Rolls {
 }
 
 // Plays this many picks, taking each roll's dice from left to right.
-pub fn played(opening: [Roll], picks: Int) -> Game {
-  var game = Game(:classic, rolls_from(opening))
+pub fn played(first_rolls: [Roll], picks: Int) -> Game {
+  var game = Game(:classic, rolls_from(first_rolls))
   for i in 0..picks { _ = game.pick(Pick(i % picks_per_roll)) }
   game
 }
