@@ -1,8 +1,8 @@
 import json
-import test_tabs { BrowserTab, css, open_blank_tab, open_tab, wait }
+import test_tabs { BrowserTab, css, open_tab, wait }
 import ./game { Roll, Slot }
 import ./helpers/page_readings { faces, points }
-import ./helpers/page_steps { open_game, open_record }
+import ./helpers/page_steps { open_game, open_page, open_record, press_keys, take_free_dice }
 import ./helpers/sample_games { drafted, one_to_six, rolls_from }
 import ./record { Record }
 import ./ring { Die, Ring }
@@ -55,7 +55,7 @@ test "beside every peg, a rim die takes no click from outside its hoop's square"
   ring = each(Ring.all)
   tab = open_record(Record { ring, rival: none, rolls: rolls_from(one_to_six) })
   var places = Set<Text>()
-  for i in 0..20 {
+  for _ in 0..20 {
     for side in [".seat-first", ".seat-second"] {
       if tab.count(css("{side} .landing")) == 0 { continue }
       hoop = tab.bounding_box(css("{side} .hoop"))
@@ -68,8 +68,7 @@ test "beside every peg, a rim die takes no click from outside its hoop's square"
       }
     }
 
-    tab.press("{i % 5 + 1}")
-    wait(1s)
+    take_free_dice(tab, 1)
   }
 
   expect places.size == ring.pegs
@@ -142,7 +141,7 @@ test "a nudge ends the preview of a rim die, or of a die that can't go that way"
 test "a rim die that goes from under the pointer takes its preview with it" {
   tab = open_game(0, rolls: one_to_six)
   tab.click(css("#die-0"))
-  for key in ["2", "3"] { tab.press(key) }
+  press_keys(tab, ["2", "3"])
   tab.hover(css(".seat-second {rim_die(6)}"))
   expect tab.attribute(css(".lifted"), "id") == "die-5"
   tab.press("4")
@@ -238,11 +237,7 @@ test "whatever is done in either tab, a preview is of a die that has the pointer
 }
 
 test "a tap leaves no preview to hide the latest moves on the next roll" {
-  tab = open_blank_tab()
-  tab.add_touch_screen()
-  tab.store(:local, "sound", "false")
-  tab.store(:local, "game", json.encode(drafted([4, 4], [4, 4], [4, 4])))
-  tab.visit("/")
+  tab = open_page(game: json.encode(drafted([4, 4], [4, 4], [4, 4])), is_touch: true)
   tab.tap(css("#die-4"))
   wait(1s)
   expect tab.is_visible("Roll 2 of 10") and tab.count(css(".forecast")) == 0

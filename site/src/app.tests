@@ -1,6 +1,6 @@
-import test_tabs { BoundingBox, css, open_blank_tab, open_tab, wait }
+import test_tabs { BoundingBox, css, open_tab, wait }
 import ./helpers/page_readings { faces, is_undo_dimmed, picks_left, points, saved_game }
-import ./helpers/page_steps { open_game, take_dice }
+import ./helpers/page_steps { open_game, open_page, press_keys, start_new_game, take_dice }
 import ./helpers/sample_games { one_to_six, pentagram_path }
 
 with test_tabs
@@ -44,8 +44,7 @@ test "a long thread keeps the top bonus lit" {
 
 test "a game's sixty dice have every number among them" {
   tab = open_tab("/")
-  tab.click("New game")
-  tab.click("Roll the dice")
+  start_new_game(tab)
   record = saved_game(tab)
   for number in 1..=6 {
     expect record.rolls.any(roll => roll.any(die => die == number))
@@ -83,13 +82,9 @@ test "a reload doesn't throw a first visit's dice again" {
 
 test "however a game began, a second tab and a reload show the same one" {
   (is_damaged, starts_anew, picks) = (each(false, true), each(false, true), each(false, true))
-  tab = open_blank_tab()
-  tab.store(:local, "sound", "false")
-  if is_damaged { tab.store(:local, "game", "damaged") }
-  tab.visit("/")
+  tab = if is_damaged { open_page(game: "damaged") } else { open_page() }
   if starts_anew {
-    tab.click("New game")
-    tab.click("Roll the dice")
+    start_new_game(tab)
     wait(1s)
   }
 
@@ -117,7 +112,7 @@ test "the game goes on when the browser can't save it" {
 
 test "while storage is full, a reload goes back to the last save, even in an earlier roll" {
   tab = open_game(0, rolls: one_to_six)
-  for key in ["1", "2", "3", "4"] { tab.press(key) }
+  press_keys(tab, ["1", "2", "3", "4"])
   tab.set_storage_full(true)
   tab.press("5")
   expect tab.is_visible("Moon, take a die") and tab.is_visible("Roll 2 of 10")
@@ -128,10 +123,8 @@ test "while storage is full, a reload goes back to the last save, even in an ear
 }
 
 test "a damaged save gives way to a new game" {
-  tab = open_blank_tab()
   damaged = `{"ring":"classic","rolls":[[9]],"picks":[0]}`
-  tab.store(:local, "game", damaged)
-  tab.visit("/")
+  tab = open_page(game: damaged)
   tab.click(css("#die-0"))
   expect tab.count(css(".seat-first .strand")) == 1
   expect tab.stored(:local, "game.unread") == damaged
@@ -180,7 +173,7 @@ test "with Ctrl or Alt, a number takes no die, and U undoes nothing" {
   tab = open_game(0, rolls: one_to_six)
   tab.press("{modifier}+4")
   expect picks_left(tab) == ["25 picks left", "25 picks left"]
-  for key in ["4", "{modifier}+u"] { tab.press(key) }
+  press_keys(tab, ["4", "{modifier}+u"])
   expect picks_left(tab) == ["24 picks left", "25 picks left"]
 }
 

@@ -1,8 +1,7 @@
-import json
 import test_tabs { css, open_tab, wait }
 import ./game { Pick, Roll }
 import ./helpers/page_readings { saved_game }
-import ./helpers/page_steps { open_game }
+import ./helpers/page_steps { open_game, save_elsewhere }
 import ./record { Record }
 
 with test_tabs
@@ -46,7 +45,7 @@ test "whatever another tab saves, a flourish stays just if its move is still in 
     (Record { ..game, picks: game.picks[..8] + [Pick(4)] }, false),
     (Record { ..game, ring: :tight }, false),
   )
-  tab.store(:local, "game", json.encode(saved))
+  save_elsewhere(tab, saved)
   expect tab.count(css(".flourish")) == if has_move { 1 } else { 0 }
 }
 
@@ -66,7 +65,7 @@ test "a pick that's undone and made again plays for its whole time" {
 test "a pick that's dropped for another tab's undo doesn't play an earlier move again" {
   tab = open_game(9)
   game = saved_game(tab)
-  tab.store(:local, "game", json.encode(Record { ..game, picks: game.picks[..8] }), is_heard: false)
+  save_elsewhere(tab, Record { ..game, picks: game.picks[..8] }, is_heard: false)
   tab.click(css("#die-4"))
   expect saved_game(tab).picks.size == 8 and tab.count(css(".flourish")) == 0
 }

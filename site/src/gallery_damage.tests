@@ -1,8 +1,8 @@
 import json { Json }
 import test_tabs { BrowserTab, css }
-import ./game { Roll, Seat }
+import ./game { Seat }
 import ./helpers/page_readings { gallery_text }
-import ./helpers/page_steps { open_record, take_dice }
+import ./helpers/page_steps { open_record, save_gallery_elsewhere, start_new_game, take_dice }
 import ./helpers/sample_games { drafted }
 import ./hoop { wound }
 import ./record { Record }
@@ -40,9 +40,9 @@ fn eight_stars() -> Text {
 }
 
 // In this game against a rival, `finish` makes your last pick, and you end with 98 points.
-fn open_with_gallery(shelf: Str) -> BrowserTab {
+fn open_with_gallery(text: Str) -> BrowserTab {
   yours: List<Die> = [5, 2, 4, 5, 4, 5, 1, 5, 5, 5, 4, 6, 3, 4, 5, 4, 6, 1, 6, 2, 1, 1, 1, 2]
-  open_record(Record { ..drafted(yours, [1; 24], [5]), rival: :bobbin }, shelf: shelf)
+  open_record(Record { ..drafted(yours, [1; 24], [5]), rival: :bobbin }, gallery: text)
 }
 
 fn finish(tab: BrowserTab) { take_dice(tab, [3]) }
@@ -99,7 +99,7 @@ test "opening on the last game to end neither repairs a damaged star nor hides t
     ("4", [140, 138, 128, 113, 85, 72, 66], scores),
   )
   _ = tree.put_at(["stars", place, "dice", "0"], json.from_int(9))
-  tab.store(:local, "shelf", tree.json())
+  save_gallery_elsewhere(tab, tree.json())
   for _ in 0..2 {
     expect gallery(tab) == (shown, star_lost)
     tab.reload()
@@ -115,7 +115,7 @@ test "an undo keeps a star whose twin in what's kept for Undo is damaged" {
   var tree = json.parse(gallery_text(tab)).tree()
   if each(false, true) { _ = tree.remove_at(["last_game", "offered"]) }
   _ = tree.put_at(["last_game", "stars_before", "0", "dice", "0"], json.from_int(9))
-  tab.store(:local, "shelf", tree.json())
+  save_gallery_elsewhere(tab, tree.json())
   tab.reload()
   tab.click("Undo")
   expect gallery(tab) == (scores, "")
@@ -158,9 +158,9 @@ fn steps_into(tree: json.Tree) -> List<Text> {
   steps
 }
 
-fn readable_stars(shelf: Str) -> List<SavedStar> {
+fn readable_stars(text: Str) -> List<SavedStar> {
   var found = List<SavedStar>()
-  doc = json.parse(shelf)
+  doc = json.parse(text)
   for item in doc.at("stars").items() {
     if json.try_decode<SavedStar>(item.json()) is some(star) { found.push(star) }
   }
@@ -204,14 +204,9 @@ test "whatever is damaged, a readable star leaves only for better ones, or if it
 
   // Without a reload, the page doesn't hear of the damage until it next saves.
   readable = readable_stars(tree.json())
-  tab.store(:local, "shelf", tree.json(), is_heard: false)
+  save_gallery_elsewhere(tab, tree.json(), is_heard: false)
   if is_reloaded { tab.reload() }
-  if is_undone {
-    tab.click("Undo")
-  } else {
-    tab.click("Play again")
-    tab.click("Roll the dice")
-  }
+  if is_undone { tab.click("Undo") } else { start_new_game(tab, button: "Play again") }
 
   kept = readable_stars(gallery_text(tab))
   expect not (is_undone and kept.has(games_star))

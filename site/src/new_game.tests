@@ -1,6 +1,6 @@
 import test_tabs { css, wait }
 import ./helpers/page_readings { picks_left, points, saved_game }
-import ./helpers/page_steps { open_game, take_dice }
+import ./helpers/page_steps { open_game, start_new_game, take_dice }
 
 with test_tabs
 
@@ -34,8 +34,7 @@ test "canceling leaves the game alone, and forgets what was chosen" {
 test "a rival that was about to pick doesn't pick in the new game" {
   tab = open_game(1, rival: :bobbin)
   wait(1s)
-  tab.click("New game")
-  tab.click("Roll the dice")
+  start_new_game(tab)
   wait(5s)
   expect picks_left(tab) == ["25 picks left", "25 picks left"]
 }
@@ -44,8 +43,7 @@ test "each new game has dice of its own" {
   tab = open_game(0)
   for _ in 0..2 {
     before = saved_game(tab).rolls
-    tab.click("New game")
-    tab.click("Roll the dice")
+    start_new_game(tab)
     expect saved_game(tab).rolls != before
   }
 }
@@ -62,8 +60,7 @@ test "the last game's star doesn't burst over the new one" {
 test "a new game that can't be saved is still the one that's played" {
   tab = open_game(10)
   tab.set_storage_full(true)
-  tab.click("New game")
-  tab.click("Roll the dice")
+  start_new_game(tab)
   wait(1s)
   take_dice(tab, [0])
   expect picks_left(tab) == ["24 picks left", "25 picks left"]

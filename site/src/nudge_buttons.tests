@@ -1,8 +1,9 @@
-import json
 import test_tabs { css, open_tab, wait }
-import ./game { Pick, Roll }
+import ./game { Pick }
 import ./helpers/page_readings { chosen_nudge, faces, nudges, points, saved_game }
-import ./helpers/page_steps { open_game, open_record, take_dice }
+import ./helpers/page_steps {
+  open_game, open_record, press_keys, save_elsewhere, start_new_game, take_dice, take_free_dice,
+}
 import ./helpers/sample_games { drafted, one_to_six, pentagram_path }
 import ./record { Record }
 import ./rival { Rival }
@@ -46,7 +47,7 @@ test "the keypad's + works too, though it needs no Shift" {
 
 test "Escape closes a dialog without canceling the nudge behind it" {
   tab = open_game(0)
-  for key in ["-", "?", "=", "escape"] { tab.press(key) }
+  press_keys(tab, ["-", "?", "=", "escape"])
   expect chosen_nudge(tab) == ["−1"] and tab.count(css("dialog")) == 0
 }
 
@@ -106,12 +107,7 @@ test "a chosen nudge never carries into another turn or game, whichever tab begi
   tab.click("+1")
   expect chosen_nudge(other) == []
   mover = if each(true, false) { tab } else { other }
-  if each(true, false) {
-    take_dice(mover, [4])
-  } else {
-    mover.click("New game")
-    mover.click("Roll the dice")
-  }
+  if each(true, false) { take_dice(mover, [4]) } else { start_new_game(mover) }
 
   expect chosen_nudge(tab) == []
 }
@@ -119,12 +115,7 @@ test "a chosen nudge never carries into another turn or game, whichever tab begi
 test "a nudged pick that loses its turn to another tab spends nothing, and isn't kept" {
   tab = open_game(0)
   tab.click("+1")
-  tab.store(
-    :local,
-    "game",
-    json.encode(Record { ..saved_game(tab), picks: [Pick(5)] }),
-    is_heard: false,
-  )
+  save_elsewhere(tab, Record { ..saved_game(tab), picks: [Pick(5)] }, is_heard: false)
   tab.click(css("#die-0"))
   expect saved_game(tab).picks == [Pick(5)] and chosen_nudge(tab) == []
 }
@@ -145,7 +136,7 @@ test "the chart, the gallery and the saved picture show a nudged star as it was 
   set_time_limit(120s)
   tab = open_record(drafted([4; 4], [1; 4], [6, 1, 1]))
   tab.click("−1")
-  for i in 8..50 { take_dice(tab, [i % 5]) }
+  take_free_dice(tab, 42)
 
   // After the pentagram, thirteen 1s close a second star.
   expect tab.texts(css(".banked dd")) == ["55", "34"]

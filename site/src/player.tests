@@ -4,7 +4,7 @@ import test_tabs { BrowserTab, css }
 import ./game { Game, Pick }
 import ./geometry { path_along, peg_point }
 import ./helpers/page_readings { nudges }
-import ./helpers/page_steps { open_game, open_record, take_dice }
+import ./helpers/page_steps { open_game, open_record, press_keys, take_dice }
 import ./helpers/sample_games { one_to_six, seeded_record }
 import ./ring { Die, Ring }
 
@@ -74,7 +74,7 @@ test "the page shows the game as it stands after every pick, on every ring" {
 
 test "a way home that would snap isn't shown, and only a plain snap wins a nudge back" {
   tab = open_game(0, rolls: one_to_six)
-  for key in ["+", "5", "1"] { tab.press(key) }
+  press_keys(tab, ["+", "5", "1"])
   expect nudges(tab) == ["2 nudges", "3 nudges"] and tab.count(css(".needed")) == 0
 
   is_nudged = each(false, true)

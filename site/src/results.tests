@@ -1,7 +1,7 @@
 import test_tabs { css }
 import ./game { Pick, Roll }
 import ./helpers/page_readings { points, saved_game }
-import ./helpers/page_steps { open_game, open_record, take_dice }
+import ./helpers/page_steps { open_game, open_record, start_new_game, take_dice }
 import ./helpers/sample_games { whole_game }
 
 with test_tabs
@@ -54,7 +54,6 @@ test "the chart leaves out a saved pick that breaks the rules" {
 
 test "playing again starts from bare hoops" {
   tab = open_game(50, rolls: whole_game)
-  tab.click("Play again")
-  tab.click("Roll the dice")
+  start_new_game(tab, button: "Play again")
   expect tab.is_visible("Roll 1 of 10") and tab.count(css(".star")) == 0
 }

@@ -1,9 +1,12 @@
 import json { Json }
 import test_tabs { css, open_tab, wait }
 import ./gallery { Gallery }
-import ./game { Pick, Roll }
+import ./game { Pick }
 import ./helpers/page_readings { gallery_text, picks_left, saved_game, saved_winders }
-import ./helpers/page_steps { open_game, open_record, take_dice }
+import ./helpers/page_steps {
+  make_pick, open_game, open_record, save_elsewhere, save_gallery_elsewhere, start_new_game,
+  take_dice,
+}
 import ./helpers/sample_games { seeded_record, whole_game }
 import ./keepsake { Keepsake }
 import ./record { Record }
@@ -25,8 +28,7 @@ test "the gallery says when it's empty" {
 test "a game that's given up before its last pick leaves no star" {
   tab = open_game(48, rolls: whole_game)
   take_dice(tab, [3])
-  tab.click("New game")
-  tab.click("Roll the dice")
+  start_new_game(tab)
   tab.click("Best stars")
   expect tab.is_visible("There are none yet. Finish a game, and your star will hang here.")
 }
@@ -34,8 +36,7 @@ test "a game that's given up before its last pick leaves no star" {
 test "both friends' stars outlast their game, and can still be saved" {
   tab = open_game(49, rolls: whole_game)
   take_dice(tab, [4])
-  tab.click("Play again")
-  tab.click("Roll the dice")
+  start_new_game(tab, button: "Play again")
   tab.reload()
   tab.click("Best stars")
   expect tab.texts(css("dialog h3")) == ["Casopix, 11 points", "Casopea, 1 point"]
@@ -57,8 +58,7 @@ test "on every ring, a kept star and its picture have the score that the game en
   var record = seeded_record(ring, 1)
   last_pick = record.picks.pop() else panic("the game has no picks")
   tab = open_record(record)
-  if last_pick.nudge is some(way) { tab.click(way.label) }
-  take_dice(tab, [last_pick.slot])
+  make_pick(tab, last_pick)
   scores = tab.texts(css(".banked dd")).filter_map(text => text.to_int()).sorted().reversed()
   expect scores[0] > scores[1] > 1
 
@@ -75,9 +75,8 @@ test "on every ring, a kept star and its picture have the score that the game en
 
 test "a damaged gallery doesn't stop a game from ending, or its stars from being kept" {
   tab = open_game(49, rolls: whole_game)
-  tab.store(
-    :local,
-    "shelf",
+  save_gallery_elsewhere(
+    tab,
     each(
       "[",
       `{"stars":[{"seat":"first","winder":"Sun","opponent":"Moon","ring":"classic","dice":[7]}]}`,
@@ -93,8 +92,7 @@ test "stars that couldn't be saved as the game ended are saved before the next o
   tab.set_storage_full(true)
   take_dice(tab, [4])
   tab.set_storage_full(false)
-  tab.click("Play again")
-  tab.click("Roll the dice")
+  start_new_game(tab, button: "Play again")
   tab.reload()
   tab.click("Best stars")
   expect tab.texts(css("dialog h3")) == ["Casopix, 11 points", "Casopea, 1 point"]
@@ -118,8 +116,7 @@ test "whenever there's room, a finished game's stars are saved" {
   }
 
   tab.set_storage_full(false)
-  tab.click("Play again")
-  tab.click("Roll the dice")
+  start_new_game(tab, button: "Play again")
   expect saved_winders(tab) == people
 }
 
@@ -151,7 +148,7 @@ test "a star that an undone ending pushed out of a full gallery comes back" {
     dice: [3, 3, 4],
   })
 
-  tab.store(:local, "shelf", json.encode(OldGallery { stars }))
+  save_gallery_elsewhere(tab, json.encode(OldGallery { stars }))
   take_dice(tab, [3])
   expect saved_winders(tab) == ["You", "0", "1", "2", "3", "4", "5", "6"]
   tab.reload()
@@ -163,7 +160,7 @@ test "a star that an undone ending pushed out of a full gallery comes back" {
 test "an undo takes down stars that the page from before Undo hung up" {
   tab = open_game(50, rolls: whole_game)
   stars = json.decode<Gallery>(gallery_text(tab)).keepsakes
-  tab.store(:local, "shelf", json.encode(OldGallery { stars }))
+  save_gallery_elsewhere(tab, json.encode(OldGallery { stars }))
   if each(false, true) { tab.reload() }
   expect saved_winders(tab) == ["Sun", "Moon"]
   tab.click("Undo")
@@ -173,12 +170,7 @@ test "an undo takes down stars that the page from before Undo hung up" {
 test "an undone ending's stars come down even if the browser stopped just after the undo" {
   tab = open_game(50, rolls: whole_game)
   game = saved_game(tab)
-  tab.store(
-    :local,
-    "game",
-    json.encode(Record { ..game, picks: game.picks[..49] }),
-    is_heard: false,
-  )
+  save_elsewhere(tab, Record { ..game, picks: game.picks[..49] }, is_heard: false)
   expect saved_winders(tab) == ["Sun", "Moon"]
   tab.reload()
   expect saved_winders(tab) == []
@@ -189,8 +181,7 @@ test "an undone ending's stars come down once there's room to save that" {
   tab.set_storage_full(true)
   tab.click("Undo")
   tab.set_storage_full(false)
-  tab.click("New game")
-  tab.click("Roll the dice")
+  start_new_game(tab)
   expect saved_winders(tab) == []
 }
 
@@ -199,16 +190,15 @@ test "a new game keeps the last one's stars just if it's over, though another ta
   tab = open_game(if is_over { 49 } else { 50 }, rolls: whole_game)
   game = saved_game(tab)
   picks = if is_over { game.picks + [Pick(4)] } else { game.picks[..49] }
-  tab.store(:local, "game", json.encode(Record { ..game, picks }), is_heard: false)
-  tab.click("New game")
-  tab.click("Roll the dice")
+  save_elsewhere(tab, Record { ..game, picks }, is_heard: false)
+  start_new_game(tab)
   expect saved_winders(tab).size == if is_over { 2 } else { 0 }
 }
 
 test "an undo that's dropped for another tab's new game leaves the stars up" {
   tab = open_game(50, rolls: whole_game)
   next_game = Record { ..seeded_record(:classic, 1), picks: [] }
-  tab.store(:local, "game", json.encode(next_game), is_heard: false)
+  save_elsewhere(tab, next_game, is_heard: false)
   tab.click("Undo")
   expect saved_game(tab) == next_game and saved_winders(tab) == ["Sun", "Moon"]
 }

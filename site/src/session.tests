@@ -1,10 +1,12 @@
-import json
-import test_tabs { BrowserTab, css, open_blank_tab, open_tab, wait }
+import test_tabs { css, open_tab, wait }
 import ./game { Roll, Rolls }
 import ./helpers/page_readings {
   chosen_nudge, faces, nudges, picks_left, saved_game, saved_winders,
 }
-import ./helpers/page_steps { open_game, open_record, take_dice }
+import ./helpers/page_steps {
+  open_game, open_page, open_record, press_keys, save_elsewhere, start_new_game, take_dice,
+  take_free_dice,
+}
 import ./helpers/sample_games { one_to_six, rolls_from, seeded_rolls }
 import ./rival { Rival }
 
@@ -50,7 +52,7 @@ test "neither the page nor the rival's pick gives away a later roll" {
 
 test "a rival takes its turn behind a dialog, and that can be undone once it's closed" {
   tab = open_game(0, rolls: one_to_six, rival: :tassel)
-  for key in ["3", "?"] { tab.press(key) }
+  press_keys(tab, ["3", "?"])
   wait(3s)
   expect tab.texts(css("dialog h2")) == ["How to play"]
   expect tab.texts(css(".moves p")) == ["You took a 3.", "Tassel took a 1."]
@@ -84,12 +86,7 @@ test "two tabs share one game, and the rival picks once between them" {
 
 test "a pick is dropped if another tab has just taken that turn" {
   tab = open_game(0)
-  tab.store(
-    :local,
-    "game",
-    json.encode(Record { ..saved_game(tab), picks: [Pick(5)] }),
-    is_heard: false,
-  )
+  save_elsewhere(tab, Record { ..saved_game(tab), picks: [Pick(5)] }, is_heard: false)
   tab.click(css("#die-0"))
   expect saved_game(tab).picks == [Pick(5)]
   expect tab.texts(css(".moves p")) == ["Sun took a 1."]
@@ -100,7 +97,7 @@ test "a rival chooses again if another tab changes the game while it aims" {
   tab = open_game(3, rolls: [[3, 1, 3, 2, 4, 2]], rival: :tassel)
   wait(1s)
   other_game = Record { ..saved_game(tab), rolls: rolls_from([[3, 1, 3, 2, 2, 4]]) }
-  tab.store(:local, "game", json.encode(other_game))
+  save_elsewhere(tab, other_game)
   wait(5s)
   expect saved_game(tab).picks == [Pick(0), Pick(1), Pick(2), Pick(5)]
 }
@@ -139,38 +136,18 @@ test "the last roll comes with a warning" {
 test "a whole game against the rival, with the sound on, takes 25 picks" {
   set_time_limit(120s)
   tab = open_tab("/")
-  for _ in 0..25 {
-    slot = [0, 1, 2, 3, 4].first_where(it => tab.count(css("#die-{it}.taken")) == 0)
-    take_dice(tab, [slot else panic("no die is free")])
-  }
-
+  take_free_dice(tab, 25)
   expect tab.is_visible("Play again") and tab.count(css(".save")) == 2
   expect tab.browser_messages() == []
 }
 
-// This is a first visit with the page's own dice, in silence.
-fn first_visit() -> BrowserTab {
-  tab = open_blank_tab()
-  tab.store(:local, "sound", "false")
-  tab.visit("/")
-  tab
-}
-
-fn take_free_dice(tab: BrowserTab, count: Int) {
-  for _ in 0..count {
-    tab.press("{faces(tab)[0]}")
-    wait(3s)
-  }
-}
-
 test "deleting the saved game deals new dice, and leaves the last game's star" {
   set_time_limit(120s)
-  tab = first_visit()
+  tab = open_page()
   first_dice = saved_game(tab).rolls
   take_free_dice(tab, 25)
-  tab.click("Play again")
-  tab.click("Roll the dice")
-  tab.store(:local, "game", none)
+  start_new_game(tab, button: "Play again")
+  save_elsewhere(tab, none)
   expect saved_winders(tab) == ["You"]
   expect saved_game(tab).rolls != first_dice and faces(tab) == saved_game(tab).rolls[0]
   expect picks_left(tab) == ["25 picks left", "25 picks left"]
@@ -181,9 +158,9 @@ test "deleting the saved game deals new dice, and leaves the last game's star" {
 
 test "when another tab removes the game, the page is as on a first visit, with no nudge chosen" {
   tab = open_record(Record { ring: :wide, rival: none, rolls: rolls_from(one_to_six) })
-  for key in ["1", "2", "+"] { tab.press(key) }
+  press_keys(tab, ["1", "2", "+"])
   expect chosen_nudge(tab) == ["+1"]
-  tab.store(:local, "game", none)
+  save_elsewhere(tab, none)
   expect tab.texts(css(".player h2")) == ["You", "Bobbin"]
   expect tab.count(css(".seat-first .peg")) == 13
   expect picks_left(tab) == ["25 picks left", "25 picks left"]
@@ -194,26 +171,23 @@ type Event = pick | new_game | delete | delete_unheard | damage_and_delete
 
 test "however often the saved game goes, no game's dice come back, and every tab has the new ones" {
   set_time_limit(120s)
-  tab = first_visit()
+  tab = open_page()
   tabs = if each(false, true) { [tab, open_tab("/")][..] } else { [tab][..] }
   var dealt: List<Rolls> = [saved_game(tab).rolls]
   for event in [each(Event.all), each(Event.all), Event.delete] {
     match event {
       :pick => take_free_dice(tab, 1)
-      :new_game => {
-        tab.click("New game")
-        tab.click("Roll the dice")
-      }
-      :delete => tab.store(:local, "game", none)
+      :new_game => start_new_game(tab)
+      :delete => save_elsewhere(tab, none)
       :delete_unheard => {
-        tab.store(:local, "game", none, is_heard: false)
+        save_elsewhere(tab, none, is_heard: false)
 
         // A second tab does hear it, and deals. A tab by itself finds out when it picks.
         if tabs.size == 1 { take_free_dice(tab, 1) }
       }
       :damage_and_delete => {
         tab.store(:local, "game", "damaged")
-        tab.store(:local, "game", none)
+        save_elsewhere(tab, none)
       }
     }
 

@@ -1,19 +1,16 @@
-import json
-import test_tabs { BrowserTab, css, open_tab, wait }
+import test_tabs { css, open_tab, wait }
 import ./game { Pick, Roll }
 import ./helpers/page_readings {
   chosen_nudge, faces, is_undo_dimmed, nudges, picks_left, points, saved_game, saved_winders,
 }
-import ./helpers/page_steps { open_game, open_record, take_dice }
+import ./helpers/page_steps {
+  make_pick, open_game, open_record, press_keys, save_elsewhere, take_dice,
+}
 import ./helpers/sample_games { drafted, one_to_six, seeded_record }
 import ./record { Record }
 import ./rival { Rival }
 
 with test_tabs
-
-fn press_keys(tab: BrowserTab, keys: [Str]) {
-  for key in keys { tab.press(key) }
-}
 
 test "between friends, each undo takes back one pick, until none is left" {
   tab = open_game(0, rolls: one_to_six)
@@ -194,7 +191,7 @@ test "an undo is dropped if another tab has just changed the game" {
     Record { ..game, picks: game.picks[..1] },
     Record { ..game, ring: :tight },
   )
-  tab.store(:local, "game", json.encode(changed), is_heard: false)
+  save_elsewhere(tab, changed, is_heard: false)
   tab.click("Undo")
   expect saved_game(tab) == changed
 }
@@ -221,7 +218,7 @@ test "through a whole game, each undo shows just what the page did before that p
     var screens = List<Text>()
     for pick in undoable {
       screens.push(tab.screen())
-      make_pick(tab, pick)
+      make_pick(tab, pick, is_aimed: false)
     }
 
     expect tab.is_visible("Play again") == (first == 45)
@@ -232,14 +229,8 @@ test "through a whole game, each undo shows just what the page did before that p
 
     expect is_undo_dimmed(tab)
       and saved_game(tab) == Record { ..record, picks: record.picks[..first] }
-    for pick in record.picks[first..first + 5] { make_pick(tab, pick) }
+    for pick in record.picks[first..first + 5] { make_pick(tab, pick, is_aimed: false) }
   }
-}
-
-fn make_pick(tab: BrowserTab, pick: Pick) {
-  if pick.nudge is some(way) { tab.fire_event(way.label, "click") }
-  tab.fire_event(css("#die-{pick.slot}"), "click")
-  wait(3s)
 }
 
 test "Undo suits a thumb, and is a thumb's width from every die and nudge" {
