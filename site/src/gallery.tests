@@ -1,3 +1,4 @@
+// The gallery's own rules. saved_gallery.tests has the page's use of them.
 import ./helpers/sample_games { seeded_record }
 import ./ring { Die }
 

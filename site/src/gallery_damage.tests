@@ -1,9 +1,12 @@
+// What's shown and kept of a gallery whose saved text has been damaged.
 import json { Json }
 import test_tabs { BrowserTab, css }
 import ./game { Seat }
 import ./helpers/page_readings { gallery_text }
-import ./helpers/page_steps { open_record, save_gallery_elsewhere, start_new_game, take_dice }
-import ./helpers/sample_games { drafted }
+import ./helpers/page_steps {
+  open_game, open_record, save_gallery_elsewhere, start_new_game, take_dice,
+}
+import ./helpers/sample_games { drafted, whole_game }
 import ./hoop { wound }
 import ./record { Record }
 import ./ring { Die, Ring }
@@ -92,7 +95,7 @@ test "opening on the last game to end neither repairs a damaged star nor hides t
   finish(tab)
   var tree = json.parse(gallery_text(tab)).tree()
 
-  // The page from before this one didn't save which stars a game offered.
+  // An older save doesn't say what its last game offered.
   if each(false, true) { _ = tree.remove_at(["last_game", "offered"]) }
   (place, shown, undone) = each(
     ("0", [138, 128, 113, 98, 85, 72, 66], scores[1..]),
@@ -138,6 +141,20 @@ test "text that lacks only its last character has no list of stars" {
   finish(tab)
   expect gallery(tab) == ([98], list_lost)
   expect tab.stored(:local, "shelf.unread") == damaged
+}
+
+test "a damaged gallery doesn't stop a game from ending, or its stars from being kept" {
+  tab = open_game(49, rolls: whole_game)
+  save_gallery_elsewhere(
+    tab,
+    each(
+      "[",
+      `{"stars":[{"seat":"first","winder":"Sun","opponent":"Moon","ring":"classic","dice":[7]}]}`,
+    ),
+  )
+  take_dice(tab, [4])
+  tab.click("Best stars")
+  expect tab.texts(css("dialog h3")) == ["Casopix, 11 points", "Casopea, 1 point"]
 }
 
 // Follows `route` down from here as far as it goes, and puts this value there.

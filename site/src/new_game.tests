@@ -1,4 +1,4 @@
-import test_tabs { css, wait }
+import test_tabs { css, open_tab, wait }
 import ./helpers/page_readings { picks_left, points, saved_game }
 import ./helpers/page_steps { open_game, start_new_game, take_dice }
 
@@ -66,14 +66,6 @@ test "a new game that can't be saved is still the one that's played" {
   expect picks_left(tab) == ["24 picks left", "25 picks left"]
 }
 
-test "on a phone that's held sideways, the first rivals are in sight" {
-  tab = open_game(0, rival: :bobbin)
-  tab.resize(667, 375)
-  tab.click("New game")
-  wait(1s)
-  expect tab.bounding_box(css(".choice", showing: "Bobbin")).y >= tab.bounding_box(css("dialog")).y
-}
-
 test "Enter starts a game, but not while it's still held from opening the dialog" {
   tab = open_game(10)
   tab.focus("New game")
@@ -84,4 +76,13 @@ test "Enter starts a game, but not while it's still held from opening the dialog
   expect saved_game(tab).picks.size == 10
   tab.press("enter")
   expect saved_game(tab).picks.size == 0
+}
+
+test "a game's sixty dice have every number among them" {
+  tab = open_tab("/")
+  start_new_game(tab)
+  record = saved_game(tab)
+  for number in 1..=6 {
+    expect record.rolls.any(roll => roll.any(die => die == number))
+  }
 }

@@ -1,15 +1,15 @@
-// Plays whole games on the page, and reads the screen back after every pick. The rules and the
-// geometry have their own checks, so here they say what the screen should have.
+// What a player's side of the table shows.
 import test_tabs { BrowserTab, css }
 import ./game { Game, Pick }
 import ./geometry { path_along, peg_point }
-import ./helpers/page_readings { nudges }
+import ./helpers/page_readings { nudges, picks_left, points }
 import ./helpers/page_steps { open_game, open_record, press_keys, take_dice }
 import ./helpers/sample_games { one_to_six, seeded_record }
 import ./ring { Die, Ring }
 
 with test_tabs
 
+// The rules and the geometry have their own checks, so here they say what the screen should have.
 fn expect_side(tab: BrowserTab, game: Game, seat: Seat) {
   (side, hoop) = (".player.seat-{seat.name}", game.hoop(seat))
   expect tab.texts(css("{side} dd")) == ["{hoop.at_risk()}", "{hoop.score()}"]
@@ -82,4 +82,21 @@ test "a way home that would snap isn't shown, and only a plain snap wins a nudge
   tab.press("6")
   expect tab.has_text(css(".moves"), "snapped the thread")
   expect nudges(tab) == [if is_nudged { "1 nudge" } else { "3 nudges" }, "3 nudges"]
+}
+
+test "points are at risk until a snap loses them or a star banks them" {
+  tab = open_game(0)
+  take_dice(tab, [0, 1, 2, 3, 4, 0, 1])
+  expect points(tab) == ["3", "0", "1", "0"]
+  expect tab.count(css(".seat-second .strand")) == 3
+  expect tab.texts(css(".lit b")) == ["+6", "+3"]
+
+  take_dice(tab, [2, 3])
+  expect points(tab) == ["0", "11", "0", "0"]
+  expect tab.count(css(".strand")) == 0
+  expect picks_left(tab) == ["20 picks left", "21 picks left"]
+}
+
+test "a long thread keeps the top bonus lit" {
+  expect open_game(18, rolls: [[1, 1, 1, 1, 1, 1]]).texts(css(".lit b")) == ["+21", "+21"]
 }

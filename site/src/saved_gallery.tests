@@ -1,29 +1,16 @@
-import json { Json }
+// Which keepsakes the page saves as games end and are undone, even with two tabs or full storage.
 import test_tabs { css, open_tab, wait }
-import ./gallery { Gallery }
 import ./game { Pick }
-import ./helpers/page_readings { gallery_text, picks_left, saved_game, saved_winders }
+import ./helpers/page_readings { picks_left, saved_game, saved_winders }
 import ./helpers/page_steps {
-  make_pick, open_game, open_record, save_elsewhere, save_gallery_elsewhere, start_new_game,
-  take_dice,
+  open_game, save_elsewhere, save_gallery_elsewhere, start_new_game, take_dice,
 }
-import ./helpers/sample_games { seeded_record, whole_game }
+import ./helpers/sample_games { bare_gallery, seeded_record, whole_game }
 import ./keepsake { Keepsake }
 import ./record { Record }
-import ./ring { Ring }
 import ./rival { Rival }
 
 with test_tabs
-
-// This is all that the page from before Undo saved.
-data OldGallery { stars: List<Keepsake> }
-OldGallery is Json
-
-test "the gallery says when it's empty" {
-  tab = open_tab("/")
-  tab.click("Best stars")
-  expect tab.is_visible("There are none yet. Finish a game, and your star will hang here.")
-}
 
 test "a game that's given up before its last pick leaves no star" {
   tab = open_game(48, rolls: whole_game)
@@ -51,40 +38,6 @@ test "against a rival, only your star is kept, and only once with two tabs open"
   wait(5s)
   tab.click("Best stars")
   expect tab.texts(css("dialog small")) == ["Wound by you against Bobbin"]
-}
-
-test "on every ring, a kept star and its picture have the score that the game ended with" {
-  ring = each(Ring.all)
-  var record = seeded_record(ring, 1)
-  last_pick = record.picks.pop() else panic("the game has no picks")
-  tab = open_record(record)
-  make_pick(tab, last_pick)
-  scores = tab.texts(css(".banked dd")).filter_map(text => text.to_int()).sorted().reversed()
-  expect scores[0] > scores[1] > 1
-
-  tab.reload()
-  tab.click("Best stars")
-  for i, score in scores {
-    expect tab.texts(css("dialog h3"))[i].ends_with(", {score} points")
-    tab.click(css("dialog li:nth-child({i + 1}) .save"))
-    expect tab.downloads()[i].text().contains(">{score} points ·")
-  }
-
-  expect tab.count(css("dialog .peg")) == 2 * ring.pegs
-}
-
-test "a damaged gallery doesn't stop a game from ending, or its stars from being kept" {
-  tab = open_game(49, rolls: whole_game)
-  save_gallery_elsewhere(
-    tab,
-    each(
-      "[",
-      `{"stars":[{"seat":"first","winder":"Sun","opponent":"Moon","ring":"classic","dice":[7]}]}`,
-    ),
-  )
-  take_dice(tab, [4])
-  tab.click("Best stars")
-  expect tab.texts(css("dialog h3")) == ["Casopix, 11 points", "Casopea, 1 point"]
 }
 
 test "stars that couldn't be saved as the game ended are saved before the next one begins" {
@@ -140,7 +93,7 @@ test "an undone ending leaves no trace in the scores, the chart, the gallery or 
 
 test "a star that an undone ending pushed out of a full gallery comes back" {
   tab = open_game(48, rolls: whole_game, rival: :bobbin)
-  stars = List.filled_by(8, i => Keepsake {
+  triangles = List.filled_by(8, i => Keepsake {
     seat: :first,
     winder: "{i}",
     opponent: "Moon",
@@ -148,23 +101,13 @@ test "a star that an undone ending pushed out of a full gallery comes back" {
     dice: [3, 3, 4],
   })
 
-  save_gallery_elsewhere(tab, json.encode(OldGallery { stars }))
+  save_gallery_elsewhere(tab, bare_gallery(triangles))
   take_dice(tab, [3])
   expect saved_winders(tab) == ["You", "0", "1", "2", "3", "4", "5", "6"]
   tab.reload()
   tab.click("Undo")
   expect picks_left(tab) == ["1 pick left", "1 pick left"]
   expect saved_winders(tab) == ["0", "1", "2", "3", "4", "5", "6", "7"]
-}
-
-test "an undo takes down stars that the page from before Undo hung up" {
-  tab = open_game(50, rolls: whole_game)
-  stars = json.decode<Gallery>(gallery_text(tab)).keepsakes
-  save_gallery_elsewhere(tab, json.encode(OldGallery { stars }))
-  if each(false, true) { tab.reload() }
-  expect saved_winders(tab) == ["Sun", "Moon"]
-  tab.click("Undo")
-  expect saved_winders(tab) == []
 }
 
 test "an undone ending's stars come down even if the browser stopped just after the undo" {

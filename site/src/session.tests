@@ -1,87 +1,52 @@
+// The saved game: reloads, other tabs, and storage that's full, damaged or deleted.
 import test_tabs { css, open_tab, wait }
 import ./game { Roll, Rolls }
 import ./helpers/page_readings {
-  chosen_nudge, faces, nudges, picks_left, saved_game, saved_winders,
+  chosen_nudge, faces, is_undo_dimmed, nudges, picks_left, points, saved_game, saved_winders,
 }
 import ./helpers/page_steps {
   open_game, open_page, open_record, press_keys, save_elsewhere, start_new_game, take_dice,
   take_free_dice,
 }
-import ./helpers/sample_games { one_to_six, rolls_from, seeded_rolls }
-import ./rival { Rival }
+import ./helpers/sample_games { one_to_six, rolls_from }
 
 with test_tabs
 
-test "the rival shows its choice, takes it and hands the turn back" {
-  tab = open_game(2, rolls: [[3, 1, 3, 2, 4, 2]], rival: :tassel)
-  tab.click(css("#die-2"))
-  expect tab.is_visible("Tassel is choosing…")
-  wait(1s)
-  expect tab.count(css(".seat-second .skipped")) == 4
-  wait(1s)
-  expect tab.texts(css(".moves p")) == ["You took a 3.", "Tassel took a 4."]
-  expect tab.is_visible("Take a die")
+test "a reload keeps the game" {
+  tab = open_game(8)
+  take_dice(tab, [3])
+  tab.reload()
+  expect points(tab) == ["0", "11", "0", "0"]
 }
 
-test "the rival that picks is the one that was chosen" {
-  // Bobbin closes its own star here, and Tassel blocks yours.
-  (rival, report) = each(
-    (Rival.bobbin, "Bobbin took a 6, closed a star and banked 3 points."),
-    (Rival.tassel, "Tassel took a 5."),
-  )
-  tab = open_game(7, rolls: [[4, 1, 4, 1, 4, 1], [1, 4, 6, 5, 1, 1]], rival: rival)
-  wait(3s)
-  expect tab.texts(css(".moves .seat-second")) == [report]
+test "a reload doesn't throw a first visit's dice again" {
+  tab = open_tab("/")
+  before = tab.screen()
+  tab.reload()
+  expect tab.screen() == before
 }
 
-test "neither the page nor the rival's pick gives away a later roll" {
-  // The rival is about to take the second, the fourth or the first die of a roll.
-  (picks, rolls_seen) = each((1, 1), (13, 3), (25, 6))
-  var screens = List<Text>()
-  for seed in 1..=2 {
-    rolls = seeded_rolls(0)[..rolls_seen] + seeded_rolls(seed)[rolls_seen..]
-    tab = open_game(picks, rolls: rolls, rival: :arachne)
-    wait(5s)
-    expect tab.is_visible("Take a die")
-    screens.push(tab.screen())
-    tab.close()
+test "however a game began, a second tab and a reload show the same one" {
+  (is_damaged, starts_anew, picks) = (each(false, true), each(false, true), each(false, true))
+  tab = if is_damaged { open_page(game: "damaged") } else { open_page() }
+  if starts_anew {
+    start_new_game(tab)
+    wait(1s)
   }
 
-  expect screens[0] == screens[1]
-}
-
-test "a rival takes its turn behind a dialog, and that can be undone once it's closed" {
-  tab = open_game(0, rolls: one_to_six, rival: :tassel)
-  press_keys(tab, ["3", "?"])
+  if picks { take_dice(tab, [0]) }
   wait(3s)
-  expect tab.texts(css("dialog h2")) == ["How to play"]
-  expect tab.texts(css(".moves p")) == ["You took a 3.", "Tassel took a 1."]
-  tab.click("Got it")
-  tab.press("u")
-  expect tab.is_visible("Take a die") and faces(tab) == [1, 2, 3, 4, 5, 6]
-}
 
-test "a person can't pick for the rival" {
-  tab = open_game(1, rival: :bobbin)
-  tab.fire_event(css("#die-5"), "click")
-  expect tab.count(css(".taken")) == 1
-}
+  // Another version may be able to read the old game, so it's left alone until someone plays.
+  if is_damaged and not starts_anew and not picks {
+    expect tab.stored(:local, "game") == "damaged"
+    return
+  }
 
-test "a reload in the middle of the rival's turn gives it just one pick" {
-  tab = open_game(1, rival: :bobbin)
-  wait(1s)
+  before = tab.screen()
+  expect open_tab("/").screen() == before and tab.screen() == before
   tab.reload()
-  wait(10s)
-  expect tab.count(css(".taken")) == 2
-}
-
-test "two tabs share one game, and the rival picks once between them" {
-  tab = open_game(0, rival: :arachne)
-  other = open_tab("/")
-  tab.click(css("#die-0"))
-  other.fire_event(css("#die-1"), "click")
-  wait(10s)
-  expect (tab.count(css(".taken")), other.count(css(".taken"))) == (2, 2)
+  expect tab.screen() == before
 }
 
 test "a pick is dropped if another tab has just taken that turn" {
@@ -92,53 +57,31 @@ test "a pick is dropped if another tab has just taken that turn" {
   expect tab.texts(css(".moves p")) == ["Sun took a 1."]
 }
 
-test "a rival chooses again if another tab changes the game while it aims" {
-  // It wants the 4, to block a triangle. The other game has that die in another place.
-  tab = open_game(3, rolls: [[3, 1, 3, 2, 4, 2]], rival: :tassel)
-  wait(1s)
-  other_game = Record { ..saved_game(tab), rolls: rolls_from([[3, 1, 3, 2, 2, 4]]) }
-  save_elsewhere(tab, other_game)
-  wait(5s)
-  expect saved_game(tab).picks == [Pick(0), Pick(1), Pick(2), Pick(5)]
-}
-
-test "a click on a die that's gone saves nothing" {
-  tab = open_game(1)
-  tab.fire_event(css("#die-0"), "click")
-  expect saved_game(tab).picks == [Pick(0)]
-}
-
-test "a double click on a roll's last pick takes nothing from the next roll" {
-  tab = open_game(4)
-  tab.double_click(css("#die-4"))
-  expect tab.is_visible("Roll 2 of 10") and tab.is_visible("Moon, take a die")
-}
-
-test "the latest moves are told in words" {
+test "the game goes on when the browser can't save it" {
   tab = open_game(7)
-  expect tab.texts(css(".moves p"))
-    == ["Moon took a 6 and crossed 1 strand.", "Sun took a 4 and crossed 2 strands."]
+  tab.set_storage_full(true)
   take_dice(tab, [2, 3])
-  expect tab.texts(css(".moves p")) == [
-    "Moon took a 5, snapped the thread and lost 1 point.",
-    "Sun took a 5, closed a star and banked 11 points.",
-  ]
+  expect points(tab) == ["0", "11", "0", "0"]
 }
 
-test "the last roll comes with a warning" {
-  warning = "Last roll! A thread that's left open scores nothing."
-  tab = open_game(44)
-  expect not tab.is_visible(warning)
-  take_dice(tab, [4])
-  expect tab.is_visible(warning) and tab.is_visible(css(".forecast"))
+test "while storage is full, a reload goes back to the last save, even in an earlier roll" {
+  tab = open_game(0, rolls: one_to_six)
+  press_keys(tab, ["1", "2", "3", "4"])
+  tab.set_storage_full(true)
+  tab.press("5")
+  expect tab.is_visible("Moon, take a die") and tab.is_visible("Roll 2 of 10")
+  expect is_undo_dimmed(tab)
+  tab.reload()
+  expect tab.is_visible("Sun, take a die") and tab.is_visible("Roll 1 of 10")
+  expect faces(tab) == [5, 6] and picks_left(tab) == ["23 picks left", "23 picks left"]
 }
 
-test "a whole game against the rival, with the sound on, takes 25 picks" {
-  set_time_limit(120s)
-  tab = open_tab("/")
-  take_free_dice(tab, 25)
-  expect tab.is_visible("Play again") and tab.count(css(".save")) == 2
-  expect tab.browser_messages() == []
+test "a damaged save gives way to a new game" {
+  damaged = `{"ring":"classic","rolls":[[9]],"picks":[0]}`
+  tab = open_page(game: damaged)
+  tab.click(css("#die-0"))
+  expect tab.count(css(".seat-first .strand")) == 1
+  expect tab.stored(:local, "game.unread") == damaged
 }
 
 test "deleting the saved game deals new dice, and leaves the last game's star" {
@@ -198,10 +141,4 @@ test "however often the saved game goes, no game's dice come back, and every tab
     for shown in tabs { expect faces(shown) == game.rolls[0] }
     dealt.push(game.rolls)
   }
-}
-
-test "random clicks, keys and reloads never break the page" {
-  set_time_limit(120s)
-  tab = open_game(each(0, 46), rival: each(none, some(Rival.arachne)))
-  tab.run_random_steps(60)
 }

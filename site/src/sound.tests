@@ -1,4 +1,4 @@
-import test_tabs
+import test_tabs { open_tab }
 import ./helpers/page_steps { open_game, take_dice }
 
 type SilentSpeaker {}
@@ -21,4 +21,12 @@ test "Mute silences your moves and the rival's" with test_tabs, Speaker = Silent
   tab.click("Unmute")
   take_dice(tab, [4])
   expect Speaker.play.calls.size == 4 and tab.is_visible("Roll 2 of 10")
+}
+
+test "muting outlasts a reload" with test_tabs {
+  tab = open_tab("/")
+  tab.click("Mute")
+  tab.reload()
+  tab.click("Unmute")
+  expect tab.is_visible("Mute")
 }

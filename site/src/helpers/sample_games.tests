@@ -1,6 +1,8 @@
-// Dice and games for any test to start from.
+// Dice, games and galleries for any test to start from.
+import json
 import random
 import ../game { Game, Pick, Roll, Rolls, dice_per_roll, picks_per_roll, rolls_per_game }
+import ../keepsake { Keepsake }
 import ../record { Record }
 import ../ring { Die, Ring }
 import ../rival { Rival }
@@ -80,4 +82,9 @@ pub fn seeded_record(ring: Ring, seed: Int) -> Record {
   }
 
   record
+}
+
+// The text of a gallery with nothing kept for Undo, as the page saved it before there was Undo.
+pub fn bare_gallery(keepsakes: List<Keepsake>) -> Text {
+  `{"stars":` + json.encode(keepsakes) + "}"
 }

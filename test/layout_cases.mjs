@@ -1,5 +1,6 @@
 #!/usr/bin/env node
-// Clicks, taps and scores, at particular fonts and window sizes.
+// Clicks, taps and scores, at particular fonts and window sizes. layout_sweep.mjs checks that
+// everything fits on many more, and site/src/layout.tests has the cases that a page test can try.
 import assert from "node:assert/strict";
 import { test } from "node:test";
 import { savedGame, withChromium } from "./support/chromium.mjs";

@@ -1,3 +1,4 @@
+// Choosing, canceling and spending a nudge on the page. game.tests has what a nudge may do.
 import test_tabs { css, open_tab, wait }
 import ./game { Pick }
 import ./helpers/page_readings { chosen_nudge, faces, nudges, points, saved_game }

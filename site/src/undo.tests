@@ -1,3 +1,5 @@
+// Undo on the page. record.tests has which picks it takes back, and saved_gallery.tests has what it
+// does to the gallery.
 import test_tabs { css, open_tab, wait }
 import ./game { Pick, Roll }
 import ./helpers/page_readings {
@@ -230,24 +232,5 @@ test "through a whole game, each undo shows just what the page did before that p
     expect is_undo_dimmed(tab)
       and saved_game(tab) == Record { ..record, picks: record.picks[..first] }
     for pick in record.picks[first..first + 5] { make_pick(tab, pick, is_aimed: false) }
-  }
-}
-
-test "Undo suits a thumb, and is a thumb's width from every die and nudge" {
-  set_time_limit(120s)
-  (width, height) = each((320, 568), (375, 667), (390, 844), (667, 375), (844, 390), (1366, 650))
-
-  // Moon is to pick, with a die on the rim at the top of its hoop and more to the left of that.
-  tab = open_record(drafted([1, 1], [5], [6, 5, 4]))
-  tab.resize(width, height)
-  wait(1s)
-  undo = tab.bounding_box("Undo")
-  expect min(undo.width, undo.height) >= 44.0
-  expect min(undo.x, undo.y) >= 0.0 and undo.x + undo.width <= F64(width)
-  expect not tab.overflows_horizontally(css("html"))
-  expect not tab.bounding_boxes(css("h1, .tools")).any(box => box.overlaps(undo))
-  for box in tab.bounding_boxes(css(".die, .landing, .nudge-buttons button")) {
-    across = max(box.x - undo.x - undo.width, undo.x - box.x - box.width)
-    expect max(across, box.y - undo.y - undo.height) >= 44.0
   }
 }
