@@ -1,4 +1,5 @@
 @import "stet/look";
+@import "./layouts.css";
 
 @palette { color: #ffc857; gray: cool }
 
@@ -6,9 +7,10 @@
 .dark {
   --night: #11142b;
   --faint: #a6abcf;
+  --ivory: #f7efdd;
   --gold: #ffd470;
   --alarm: #ff9088;
-  --background: #11142b;
+  --background: var(--night);
   --popover: #1b2044;
   --card: #1b2044;
   --secondary: #30366a;
@@ -20,8 +22,6 @@
   --radius: 0.7rem;
 }
 
-/* Things are sized in rem, so every sheet gives its media queries' widths in em, to follow the font. */
-
 h2, h3 { font-family: var(--font-heading) }
 dialog h2 { outline: none; font-size: 1.6rem }
 dialog.roomy { width: min(54rem, 100vw - 1.5rem); max-width: none }
@@ -30,7 +30,7 @@ dialog.roomy { width: min(54rem, 100vw - 1.5rem); max-width: none }
 .seat-second { --seat: #55e0d2 }
 
 /* A die and its marks are colored by what it would do. */
-.winds { --face: #f7efdd }
+.winds { --face: var(--ivory) }
 .closes { --face: var(--gold) }
 .snaps { --face: var(--alarm) }
 

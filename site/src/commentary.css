@@ -9,17 +9,3 @@ p { margin: 0 }
 .moves { grid-area: 2 / 1; display: grid; align-content: start; gap: 0.4rem }
 .moves p { padding-left: 0.6rem; border-left: 3px solid var(--seat); text-align: start }
 .moves p:not(:last-child) { color: var(--faint) }
-
-/* On a small screen, a forecast takes the place of the moves, which screen readers still hear. */
-@media (width < 38.75em), (height < 520px), (width < 68.75em) and (orientation: portrait) {
-  .words { font-size: 0.85rem }
-  .commentary { grid-template-rows: minmax(2.8rem, auto) }
-  .moves { grid-area: 1 / 1 }
-  .forecast + .moves { opacity: 0 }
-}
-
-/* Under the nudge buttons, there's room for just one sentence. */
-@media (height < 420px) {
-  .moves p:not(:last-child) { display: none }
-  .words:has(.forecast) .last-roll { display: none }
-}

@@ -10,7 +10,3 @@ ol {
 li { display: grid; align-content: start; justify-items: center; gap: 0.3rem; margin: 0; text-align: center }
 h3 { margin: 0; color: var(--gold); font-size: 1.1rem }
 small { font-size: 0.78rem }
-
-@media (width < 20em) {
-  ol { grid-template-columns: minmax(0, 1fr) }
-}

@@ -22,7 +22,7 @@ pub view GalleryDialog(on.close) {
     }
     if not saved_gallery.keepsakes.is_empty() {
       <p>"This browser keeps your best {capacity}. Save one to have it for good."</p>
-      <ol>
+      <ol class="exhibits">
         for i, keepsake in saved_gallery.keepsakes key i { <Exhibit keepsake={keepsake}/> }
       </ol>
     }

@@ -6,12 +6,3 @@ h3 + p { margin-top: 0 }
 
 footer { align-items: center }
 .keys { flex: 1; margin: 0; color: var(--faint); font-size: 0.88rem }
-
-@media (width < 45em) {
-  ol { grid-template-columns: 1fr; gap: 0.9rem }
-  li { grid-template-columns: 7.5rem 1fr; align-items: center }
-}
-
-@media (width < 20em) {
-  li { grid-template-columns: minmax(0, 1fr) }
-}

@@ -13,7 +13,7 @@ pub view HowToPlay(on.close) {
       "Take turns choosing from six shared dice. When one is left, they're all rolled again. "
       "Whoever has banked more after ten rolls wins, so watch what you leave for the other player."
     </p>
-    <ol>
+    <ol class="rules">
       <Rule title="Skip" dice={[]} next={3}>
         "Your thread passes over as many pegs as the die shows, clockwise, and catches on the next."
       </Rule>

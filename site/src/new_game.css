@@ -20,11 +20,3 @@ fieldset { display: grid; gap: 0.5rem }
 .choice small { margin: 0; padding: 0; color: var(--faint) }
 .choice:has(:checked) { border-color: var(--gold); color: var(--gold) }
 .choice:has(:focus-visible) { outline: 2px solid white; outline-offset: 1px }
-
-@media (width < 23.75em) {
-  .choice { padding-inline: 0.5rem }
-}
-
-@media (width < 20em) {
-  .opponents, .rings { grid-template-columns: 1fr }
-}

@@ -15,11 +15,6 @@ button {
 }
 
 button[aria-disabled="true"] { opacity: 0.4; cursor: default }
-button[aria-pressed="true"] { background: #f7efdd; color: var(--night); opacity: 1; box-shadow: inset 0 0 0 2px var(--night), 0 0 0 2px white }
+button[aria-pressed="true"] { background: var(--ivory); color: var(--night); opacity: 1; box-shadow: inset 0 0 0 2px var(--night), 0 0 0 2px white }
 button.closes { background: var(--gold); color: var(--night); filter: drop-shadow(0 0 0.4rem var(--gold)) }
 button:focus-visible { outline: 2px solid white; outline-offset: 3px }
-
-@media (width < 23.75em) {
-  span { display: none }
-  button { width: 3rem }
-}

@@ -54,29 +54,3 @@ h2 { margin: 0; color: var(--seat); font-size: 1.4rem }
   from { opacity: 0; transform: translateY(-2.5rem) rotate(-220deg) scale(0.5) }
   70% { opacity: 1; transform: translateY(0.2rem) rotate(12deg) }
 }
-
-@media (width < 38.75em), (width < 68.75em) and (orientation: portrait) {
-  .tray { grid-template: "prompt nudge" "dice dice" "words words" / minmax(0, 1fr) auto; gap: 0.5rem }
-  header { align-self: center; line-height: 1.2; text-align: start }
-  .dice { grid-template-columns: repeat(6, minmax(0, 1fr)); gap: 0; padding: 0.7rem 0.3rem 0.4rem; border-radius: 1rem }
-}
-
-@media (width < 38.75em) {
-  h2 { font-size: 1.15rem }
-  .under { font-size: 0.75rem }
-}
-
-@media (width < 20em) {
-  .tray { grid-template: "prompt" "nudge" "dice" "words" / minmax(0, 1fr) }
-  header { text-align: center }
-  .dice { grid-template-columns: repeat(3, minmax(0, 1fr)) }
-  .cube { width: min(2.5rem, 84%) }
-}
-
-@media (height < 520px) {
-  .tray { gap: 0.4rem }
-  h2 { font-size: 1.15rem }
-  .dice { row-gap: 0; padding-block: 0.6rem 0.2rem }
-  .cube { width: min(2.5rem, 84%) }
-  .under { font-size: 0.75rem }
-}
